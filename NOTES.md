@@ -1,0 +1,16 @@
+# Notes
+
+## Open questions
+- **Which totals does "coordinated" cover?** SPEC.md names running totals and subtotals. We keep the
+  stronger promise that every run of consecutive values is within a step. That takes one random
+  threshold for a whole sequence, so its values aren't independent: a row of halves alternates.
+- **Do a grid's ends limit totals too?** We say no. They limit each value, and a total may pass them.
+
+## Rules that must always hold
+1. A value that's on the grid never changes.
+2. Any other value becomes the grid value just below it or the one just above it.
+3. Rounding doesn't drift: with fair bits, each value's average result is exactly that value, whether
+   it's rounded alone, in a sequence or in a group.
+4. Along a sequence, the running total is always less than one step from the true one.
+5. In nested groups, every subtotal and the grand total is less than one step from the true one.
+6. A value beyond the grid is reported as out of range, and never clamped. No other value is.
