@@ -1,0 +1,154 @@
+// Exact fractions of any size.
+
+import big { Integer }
+import ./ratio { Ratio, whole }
+
+// A fraction is always in lowest terms, so `==` compares values.
+pub type Fraction { pub readonly numerator: Integer, pub readonly denominator: Integer }
+  claim @denominator.value() > 0
+
+Fraction is Equal
+
+// The fraction's value, for use in claims.
+pub spec fn Fraction.exact(self) -> Ratio {
+  Ratio { top: @numerator.value(), bottom: @denominator.value() }
+}
+
+// `Fraction(1, 3)` is a third, and `Fraction(5)` is five.
+pub fn Fraction.new(numerator: Int, denominator: Int = 1) -> Fraction {
+  require denominator != 0
+  claim result.exact().times(whole(denominator)).equals(whole(numerator))
+
+  Fraction.from_integers(Integer.from_int(numerator), Integer.from_int(denominator))
+}
+
+pub fn Fraction.from_integer(take number: Integer) -> Fraction {
+  claim result.exact() == whole((old number).value())
+
+  Fraction { numerator: number, denominator: Integer.from_int(1) }
+}
+
+pub fn Fraction.from_integers(numerator: Integer, denominator: Integer) -> Fraction {
+  require not denominator.is_zero()
+  claim result.exact().times(whole(denominator.value())).equals(whole(numerator.value()))
+
+  if denominator.negative {
+    lowest_terms(numerator.neg(), denominator.neg())
+  } else {
+    lowest_terms(numerator, denominator)
+  }
+}
+
+// Returns -1, 0 or 1, as this fraction is less than, equal to or greater than the other.
+pub fn Fraction.compare(self, other: Fraction) -> Int {
+  claim -1 <= result <= 1
+  claim (result < 0) == @exact().is_below(other.exact())
+  claim (result == 0) == @exact().equals(other.exact())
+
+  @numerator.mul(other.denominator).compare(other.numerator.mul(@denominator))
+}
+
+pub fn Fraction.is_zero(self) -> Bool {
+  claim result == (@exact().top == 0)
+
+  @numerator.is_zero()
+}
+
+pub fn Fraction.is_negative(self) -> Bool {
+  claim result == (@exact().top < 0)
+
+  @numerator.compare(Integer.from_int(0)) < 0
+}
+
+pub fn Fraction.neg(self) -> Fraction {
+  claim result.exact() == whole(0).minus(@exact())
+
+  Fraction { numerator: @numerator.neg(), denominator: @denominator }
+}
+
+pub fn Fraction.abs(self) -> Fraction {
+  claim result.exact() == @exact().abs()
+
+  Fraction { numerator: @numerator.abs(), denominator: @denominator }
+}
+
+// Sums and products cancel before they multiply (Knuth, TAOCP 4.5.1). Adding a short fraction to a
+// long running total then never takes the gcd of two long numbers, which would be far slower.
+pub fn Fraction.add(self, other: Fraction) -> Fraction {
+  claim result.exact().equals(@exact().plus(other.exact()))
+
+  bottoms = cancel(@denominator, other.denominator)
+  top = @numerator.mul(bottoms.second).add(other.numerator.mul(bottoms.first))
+  rest = cancel(top, bottoms.common)
+  Fraction {
+    numerator: rest.first,
+    denominator: bottoms.first.mul(bottoms.second).mul(rest.second),
+  }
+}
+
+pub fn Fraction.sub(self, other: Fraction) -> Fraction {
+  claim result.exact().equals(@exact().minus(other.exact()))
+
+  @add(other.neg())
+}
+
+pub fn Fraction.mul(self, other: Fraction) -> Fraction {
+  claim result.exact().equals(@exact().times(other.exact()))
+
+  left = cancel(@numerator, other.denominator)
+  right = cancel(other.numerator, @denominator)
+  Fraction { numerator: left.first.mul(right.first), denominator: left.second.mul(right.second) }
+}
+
+pub fn Fraction.div(self, divisor: Fraction) -> Fraction {
+  require not divisor.is_zero()
+  claim result.exact().times(divisor.exact()).equals(@exact())
+
+  numerator = if divisor.is_negative() { divisor.denominator.neg() } else { divisor.denominator }
+  @mul(Fraction { numerator, denominator: divisor.numerator.abs() })
+}
+
+// Returns the greatest whole number that isn't above the fraction.
+pub fn Fraction.floor(self) -> Integer {
+  claim whole(result.value()).is_at_most(@exact()) and @exact().is_below(whole(result.value() + 1))
+
+  division = @numerator.div_rem_floor(@denominator) else panic("a denominator is never 0")
+  division.quotient
+}
+
+fn lowest_terms(numerator: Integer, denominator: Integer) -> Fraction {
+  proved require denominator.value() > 0
+  claim result.exact().equals(Ratio { top: numerator.value(), bottom: denominator.value() })
+
+  terms = cancel(numerator, denominator)
+  Fraction { numerator: terms.first, denominator: terms.second }
+}
+
+// What's left of two numbers once their greatest common divisor is taken out.
+data Canceled { first: Integer, second: Integer, common: Integer }
+
+fn cancel(first: Integer, second: Integer) -> Canceled {
+  proved require second.value() > 0
+  claim result.common.value() > 0 and result.second.value() > 0
+  claim first.value() == result.first.value() * result.common.value()
+  claim second.value() == result.second.value() * result.common.value()
+
+  common = first.magnitude.gcd(second.magnitude).to_integer()
+  Canceled { first: divide_exactly(first, common), second: divide_exactly(second, common), common }
+}
+
+// big's gcd isn't proved, so this checks that what it found is a divisor.
+fn divide_exactly(number: Integer, divisor: Integer) -> Integer {
+  claim divisor.value() != 0 and number.value() == result.value() * divisor.value()
+
+  if divisor.to_int() == 1 { return number }
+  division = number.div_rem_floor(divisor) else panic("a gcd with a denominator is never 0")
+  if not division.remainder.is_zero() { panic("a gcd divides both of its numbers") }
+  division.quotient
+}
+
+pub Fraction is Shown {
+  fn text(self) -> Text {
+    if @denominator.to_int() == 1 { "{@numerator}" } else { "{@numerator}/{@denominator}" }
+  }
+}

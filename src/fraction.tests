@@ -1,0 +1,32 @@
+type Denominator = i16 where it != 0
+
+test "a fraction is kept in lowest terms, with its sign on top" {
+  expect "{Fraction(6, -4)}" == "-3/2"
+  expect "{Fraction(0, -7)}" == "0"
+  expect "{Fraction(Int.min_value(), -1)}" == "9223372036854775808"
+  expect Fraction(2, 4) == Fraction(-1, -2)
+}
+
+test "arithmetic agrees with the schoolbook rules" (
+  a: i16,
+  b: Denominator,
+  c: i16,
+  d: Denominator,
+) {
+  (left, right) = (Fraction(a, b), Fraction(c, d))
+  expect left.add(right) == Fraction(Int(a) * d + Int(c) * b, Int(b) * d)
+  expect left.sub(right) == Fraction(Int(a) * d - Int(c) * b, Int(b) * d)
+  expect left.mul(right) == Fraction(Int(a) * c, Int(b) * d)
+  if c != 0 { expect left.div(right) == Fraction(Int(a) * d, Int(b) * c) }
+  expect left.compare(right) == ((Int(a) * d - Int(c) * b) * (Int(b) * d).sign()).sign()
+  expect left.floor().to_int() == Int(a).floor_div(b)
+  expect left.abs() == Fraction(Int(a).abs(), Int(b).abs())
+}
+
+test "numbers outgrow 64 bits without loss" {
+  var total = Fraction(0)
+  for n in 1..=50 { total = total.add(Fraction(1, n)) }
+  expect "{total}" == "13943237577224054960759/3099044504245996706400"
+  for n in 1..=50 { total = total.sub(Fraction(1, n)) }
+  expect total == Fraction(0)
+}
