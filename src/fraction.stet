@@ -1,6 +1,9 @@
 // Exact fractions of any size.
 
-import big { Integer }
+part conversions
+
+import big { Integer, Nat }
+import system
 import ./ratio { Ratio, whole }
 
 // A fraction is always in lowest terms, so `==` compares values.
@@ -36,6 +39,21 @@ pub fn Fraction.from_integers(numerator: Integer, denominator: Integer) -> Fract
     lowest_terms(numerator.neg(), denominator.neg())
   } else {
     lowest_terms(numerator, denominator)
+  }
+}
+
+// Returns `base` to a power, which may be negative.
+pub fn Fraction.power(base: Int, exponent: Int) -> Fraction {
+  require base > 0, -Size.largest() <= exponent <= Size.largest()
+  claim result.exact() == ratio.power(base, exponent)
+
+  one = Integer.from_int(1)
+  count = Size(exponent.abs())
+  scale = if base == 2 { one.shl(count) } else { Integer.from_int(base).pow(count) }
+  if exponent < 0 {
+    Fraction { numerator: one, denominator: scale }
+  } else {
+    Fraction.from_integer(scale)
   }
 }
 
@@ -145,10 +163,4 @@ fn divide_exactly(number: Integer, divisor: Integer) -> Integer {
   division = number.div_rem_floor(divisor) else panic("a gcd with a denominator is never 0")
   if not division.remainder.is_zero() { panic("a gcd divides both of its numbers") }
   division.quotient
-}
-
-pub Fraction is Shown {
-  fn text(self) -> Text {
-    if @denominator.to_int() == 1 { "{@numerator}" } else { "{@numerator}/{@denominator}" }
-  }
 }

@@ -3,6 +3,8 @@
 // These are the schoolbook definitions. A Ratio isn't kept in lowest terms, so compare two with
 // `equals`, and not with `==`.
 
+import big
+
 pub spec data Ratio { top: Int, bottom: Int } where bottom > 0
 
 pub spec fn whole(number: Int) -> Ratio { Ratio { top: number, bottom: 1 } }
@@ -28,3 +30,9 @@ pub spec fn Ratio.times(self, other: Ratio) -> Ratio {
 }
 
 pub spec fn Ratio.abs(self) -> Ratio { Ratio { top: max(@top, -@top), bottom: @bottom } }
+
+pub spec fn power(base: Int, exponent: Int) -> Ratio {
+  require base > 0
+
+  Ratio { top: big.power(base, exponent), bottom: big.power(base, -exponent) }
+}
