@@ -2,10 +2,15 @@
 
 pub module
 
+import ./src/bits
 import ./src/fraction
 import ./src/ratio
 
 pub type Fraction = fraction.Fraction
+
+pub trait BitSource = bits.BitSource
+pub type ByteBits = bits.ByteBits
+pub type OutOfBits = bits.OutOfBits
 
 // The numbers that the package's claims are written in.
 pub type Ratio = ratio.Ratio

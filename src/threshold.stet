@@ -1,0 +1,73 @@
+// A random number from 0 to 1, whose binary digits are only drawn when a comparison needs them.
+//
+// No fixed count of bits can give odds of exactly 1/3. The endless digits of a Threshold can, and a
+// comparison looks at no more than two of them on average.
+
+import big { Integer }
+import ./bits { BitSource }
+import ./fraction { Fraction }
+import ./ratio { Ratio, whole }
+
+// The digits so far put the number between `digits / scale` and `(digits + 1) / scale`.
+pub type Threshold { digits: Integer, scale: Integer }
+  claim 0 <= @digits.value() < @scale.value()
+
+pub spec fn Threshold.low(self) -> Ratio { Ratio { top: @digits.value(), bottom: @scale.value() } }
+
+pub spec fn Threshold.high(self) -> Ratio {
+  Ratio { top: @digits.value() + 1, bottom: @scale.value() }
+}
+
+// Whether the number is known to lie between two others.
+pub spec fn Threshold.is_between(self, low: Ratio, high: Ratio) -> Bool {
+  low.is_at_most(@low()) and @high().is_at_most(high)
+}
+
+pub fn Threshold.new() -> Threshold {
+  claim result.low() == whole(0) and result.high() == whole(1)
+
+  Threshold { digits: Integer.from_int(0), scale: Integer.from_int(1) }
+}
+
+// Returns true if the number is below `limit`, which for a new Threshold has a chance of exactly
+// `limit`. The digits are kept, even if `bits` fails, so all the answers are about one number.
+pub fn Threshold.is_below<B: BitSource>(edit self, limit: Fraction, edit bits: B) -> Bool
+    fails B.Failure {
+  claim @is_between((old self).low(), (old self).high())
+  claim if succeeds {
+    if result { @high().is_at_most(limit.exact()) } else { limit.exact().is_at_most(@low()) }
+  }
+
+  loop {
+    invariant @is_between((old self).low(), (old self).high())
+
+    if @known_below(limit) is some(answer) { return answer }
+    @add_digit(bits.next_bit())
+  }
+}
+
+// Returns none if the digits so far don't settle whether the number is below `limit`.
+fn Threshold.known_below(self, limit: Fraction) -> Bool? {
+  claim (result == true) == @high().is_at_most(limit.exact())
+  claim (result == false) == limit.exact().is_at_most(@low())
+
+  scaled_limit = limit.numerator.mul(@scale)
+  scaled_low = @digits.mul(limit.denominator)
+  if scaled_limit.compare(scaled_low) <= 0 { return false }
+  if scaled_low.add(limit.denominator).compare(scaled_limit) <= 0 { return true }
+  none
+}
+
+fn Threshold.add_digit(edit self, digit: Bool) {
+  // Each digit chooses one half of what was still possible.
+  spec low = (old self).low()
+  spec high = (old self).high()
+  spec middle = low.plus(high).times(Ratio { top: 1, bottom: 2 })
+
+  claim @low().equals(if digit { middle } else { low })
+  claim @high().equals(if digit { high } else { middle })
+  claim @is_between(low, high)
+
+  @digits = @digits.mul_int(2).add_int(if digit { 1 } else { 0 })
+  @scale = @scale.mul_int(2)
+}
