@@ -4,9 +4,17 @@ pub module
 
 import ./src/bits
 import ./src/fraction
+import ./src/grid
+import ./src/listed
 import ./src/ratio
 
 pub type Fraction = fraction.Fraction
+
+pub trait Grid = grid.Grid
+pub type ListedGrid = listed.ListedGrid
+pub type Neighbors = grid.Neighbors
+pub type OutOfRange = grid.OutOfRange
+pub type BadGrid = grid.BadGrid
 
 pub trait BitSource = bits.BitSource
 pub type ByteBits = bits.ByteBits

@@ -36,3 +36,9 @@ pub spec fn power(base: Int, exponent: Int) -> Ratio {
 
   Ratio { top: big.power(base, exponent), bottom: big.power(base, -exponent) }
 }
+
+pub proof fn order_is_transitive(a: Ratio, b: Ratio, c: Ratio) {
+  claim if a.is_at_most(b) and b.is_at_most(c) { a.is_at_most(c) }
+  claim if a.is_at_most(b) and b.is_below(c) { a.is_below(c) }
+  claim if a.is_below(b) and b.is_at_most(c) { a.is_below(c) }
+}

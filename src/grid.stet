@@ -1,0 +1,163 @@
+// What every kind of grid has in common: finding a value's neighbors, and choosing between them.
+
+import big
+import ./bits { BitSource }
+import ./fraction { Fraction }
+import ./ratio { Ratio, order_is_transitive, whole }
+import ./threshold { Threshold }
+
+// A set of allowed values.
+pub trait Grid {
+  // Whether this is one of the allowed values.
+  spec has(self, point: Ratio) -> Bool
+
+  // Whether this lies between the grid's ends, or on one.
+  spec covers(self, value: Ratio) -> Bool
+
+  // Returns the nearest allowed value on each side, and the odds between them.
+  neighbors(self, value: Fraction) -> Neighbors fails OutOfRange
+    claim fails == not @covers(value.exact())
+    claim if succeeds { result.surround(value.exact()) }
+    claim if succeeds { @has(result.below.exact()) and @has(result.above.exact()) }
+    claim if succeeds {
+      every point: Ratio {
+        if @has(point) { not result.have_between(point) }
+      }
+    }
+}
+
+// Rounds a value to one of its neighbors, so that the average result is the value itself. It takes
+// no bits for a value that's on the grid, and otherwise at most two on average.
+pub fn Grid.round<B: BitSource>(self, value: Fraction, edit bits: B) -> Fraction
+    fails OutOfRange | B.Failure {
+  claim (fails OutOfRange) == not @covers(value.exact())
+  claim if succeeds { @rounds_to(value.exact(), result.exact()) }
+  claim if succeeds and @has(value.exact()) { result.exact().equals(value.exact()) }
+
+  var threshold = Threshold()
+  @neighbors(value).choose(edit threshold, edit bits)
+}
+
+// Whether `rounded` is on the grid, and `value` gets there without passing or leaving a grid value.
+pub spec fn Grid.rounds_to(self, value: Ratio, rounded: Ratio) -> Bool {
+  @has(rounded) and every point: Ratio {
+    if @has(point) {
+      not (value.is_at_most(point) and point.is_below(rounded))
+        and not (rounded.is_below(point) and point.is_at_most(value))
+    }
+  }
+}
+
+// The two results that a value can have. For a value on the grid, both are the value itself.
+pub type Neighbors {
+  pub readonly below: Fraction,
+  pub readonly above: Fraction,
+  pub readonly chance_up: Fraction,
+}
+  claim whole(0).is_at_most(@chance_up.exact()) and @chance_up.exact().is_below(whole(1))
+
+// Whether the neighbors are on each side of a value, or both on it, with odds that average out to
+// it.
+pub spec fn Neighbors.surround(self, value: Ratio) -> Bool {
+  (below, above, chance) = (@below.exact(), @above.exact(), @chance_up.exact())
+  average = below.plus(chance.times(above.minus(below)))
+  is_on_grid = below.equals(value) and above.equals(value) and chance.equals(whole(0))
+  average.equals(value) and (is_on_grid or @have_between(value))
+}
+
+pub spec fn Neighbors.have_between(self, point: Ratio) -> Bool {
+  @below.exact().is_below(point) and point.is_below(@above.exact())
+}
+
+// Goes up if the threshold is below the chance of going up, and otherwise down.
+fn Neighbors.choose<B: BitSource>(self, edit threshold: Threshold, edit bits: B) -> Fraction
+    fails B.Failure {
+  claim if succeeds {
+    (result == @above and threshold.high().is_at_most(@chance_up.exact()))
+      or (result == @below and @chance_up.exact().is_at_most(threshold.low()))
+  }
+
+  if threshold.is_below(@chance_up, edit bits) { @above } else { @below }
+}
+
+// Returns the neighbors of a value that's at least `below`, and less than `above`.
+internal fn Neighbors.between(below: Fraction, value: Fraction, above: Fraction) -> Neighbors {
+  proved require below.exact().is_at_most(value.exact()) and value.exact().is_below(above.exact())
+  claim result.surround(value.exact())
+  claim result.below == below
+  claim result.above == if below.exact().equals(value.exact()) { below } else { above }
+
+  if value.compare(below) == 0 { return Neighbors.on_grid(below) }
+  rise = value.sub(below)
+  gap = above.sub(below)
+  proof order_is_transitive(below.exact(), value.exact(), above.exact())
+  chance_up = rise.div(gap)
+  proof share_of_gap(
+    below.exact(),
+    value.exact(),
+    above.exact(),
+    rise.exact(),
+    gap.exact(),
+    chance_up.exact(),
+  )
+  Neighbors { below, above, chance_up }
+}
+
+proof fn share_of_gap(
+  below: Ratio,
+  value: Ratio,
+  above: Ratio,
+  rise: Ratio,
+  gap: Ratio,
+  share: Ratio,
+) {
+  require below.is_below(value), value.is_below(above)
+  require rise.equals(value.minus(below)),
+    gap.equals(above.minus(below)),
+    share.times(gap).equals(rise)
+  claim whole(0).is_below(share) and share.is_below(whole(1))
+  claim below.plus(share.times(above.minus(below))).equals(value)
+
+  prove whole(0).is_below(rise)
+  prove value.minus(below).is_below(above.minus(below))
+
+  order_is_transitive(rise, value.minus(below), above.minus(below))
+  order_is_transitive(rise, above.minus(below), gap)
+  order_is_transitive(whole(0), rise, gap)
+  order_is_transitive(share.times(gap), rise, gap)
+  prove share.times(above.minus(below)).equals(rise)
+  prove share.times(above.minus(below)).equals(value.minus(below))
+}
+
+internal fn Neighbors.on_grid(value: Fraction) -> Neighbors {
+  claim result.below == value and result.above == value and result.chance_up.exact().top == 0
+
+  Neighbors {
+    below: value,
+    above: value,
+    chance_up: Fraction.from_integer(big.Integer.from_int(0)),
+  }
+}
+
+// A value that's beyond one of the grid's ends. No choice of grid values could average out to it.
+pub type OutOfRange = too_low(Fraction) | too_high(Fraction)
+
+OutOfRange is Shown {
+  fn text(self) -> Text {
+    match self {
+      :too_low(value) => "{value} is out of range: it's below the grid's lowest value"
+      :too_high(value) => "{value} is out of range: it's above the grid's highest value"
+    }
+  }
+}
+
+// Why a grid couldn't be made.
+pub type BadGrid = no_values
+
+BadGrid is Shown {
+  fn text(self) -> Text {
+    match self {
+      :no_values => "a grid needs at least one value"
+    }
+  }
+}

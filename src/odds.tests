@@ -1,0 +1,91 @@
+// Helpers that work out a rounding's odds by trying every string of bits, with no sampling error.
+
+import ./bits { BitSource, OutOfBits }
+import ./fraction { Fraction }
+import ./grid { Grid, OutOfRange }
+
+// Some odds, such as 1/3, leave a string of any length unsettled. The search stops at this length.
+const max_bits = 40
+
+pub data FixedBits { bits: List<Bool>, used: Size = 0 }
+
+pub FixedBits is BitSource {
+  fn next_bit(edit self) -> Bool fails OutOfBits {
+    bit = @bits.get(@used) else fail OutOfBits {}
+    @used += 1
+    bit
+  }
+}
+
+// What one string of bits leads to, and the chance that fair bits start with that string.
+pub data Outcome { values: List<Fraction>, chance: Fraction }
+
+pub fn outcomes(
+  round: fn(edit FixedBits) -> List<Fraction> fails OutOfRange | OutOfBits,
+) -> List<Outcome> {
+  var found = List<Outcome>(), pending: List<List<Bool>> = [[]]
+  while pending.pop() is some(prefix) {
+    var bits = FixedBits { bits: prefix }
+    values = round(edit bits) catch OutOfBits {} {
+      if prefix.size < max_bits { pending.extend([prefix + [false], prefix + [true]]) }
+      continue
+    }
+
+    found.push(Outcome { values, chance: Fraction.power(2, -prefix.size) })
+  }
+
+  found
+}
+
+// A value and the grid values on each side of it, as a test has worked them out for itself.
+pub data Bracket { below: Fraction, value: Fraction, above: Fraction }
+
+// Expects each value to become one of its neighbors, with the odds that average out to it.
+pub fn expect_unbiased(brackets: [Bracket], found: [Outcome]) {
+  expect found.all(outcome => outcome.values.size == brackets.size)
+  unsettled = Fraction(1).sub(chance_that(found, _ => true))
+  expect unsettled.compare(Fraction(brackets.size, 1 << max_bits)) <= 0
+
+  for at, bracket in brackets {
+    Bracket { below, value, above } = bracket
+    expect found.all(outcome => outcome.values[at] == below or outcome.values[at] == above)
+    if below == above { continue }
+
+    // Neither side may get more than its share, so each is short by `unsettled` at most.
+    fair = value.sub(below).div(above.sub(below))
+    up = chance_that(found, values => values[at] == above)
+    down = chance_that(found, values => values[at] == below)
+    expect up.compare(fair) <= 0 and down.compare(Fraction(1).sub(fair)) <= 0
+  }
+}
+
+fn chance_that(found: [Outcome], holds: fn([Fraction]) -> Bool) -> Fraction {
+  var chance = Fraction(0)
+  for outcome in found {
+    if holds(outcome.values) { chance = chance.add(outcome.chance) }
+  }
+
+  chance
+}
+
+// Expects a grid to round a value as a plain search through all of its points says that it should.
+pub fn expect_rounds_among(grid: any Grid, points: [Fraction], value: Fraction) {
+  var below: Fraction? = none, above: Fraction? = none
+  for point in points {
+    if point.compare(value) <= 0 and point.compare(below else point) >= 0 { below = point }
+    if point.compare(value) >= 0 and point.compare(above else point) <= 0 { above = point }
+  }
+
+  var no_bits = FixedBits { bits: [] }
+  match (below, above) {
+    (none, _) =>
+      expect grid.round(value, edit no_bits) fails OutOfRange.too_low(refused) and refused == value
+    (_, none) =>
+      expect grid.round(value, edit no_bits) fails OutOfRange.too_high(refused) and refused == value
+    (some(low), some(high)) => {
+      if low == high { expect grid.round(value, edit no_bits) == value }
+      found = outcomes((edit bits) => [grid.round(value, edit bits)])
+      expect_unbiased([Bracket { below: low, value, above: high }], found)
+    }
+  }
+}
