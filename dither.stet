@@ -3,6 +3,7 @@
 pub module
 
 import ./src/bits
+import ./src/even
 import ./src/fraction
 import ./src/grid
 import ./src/listed
@@ -11,6 +12,7 @@ import ./src/ratio
 pub type Fraction = fraction.Fraction
 
 pub trait Grid = grid.Grid
+pub type EvenGrid = even.EvenGrid
 pub type ListedGrid = listed.ListedGrid
 pub type Neighbors = grid.Neighbors
 pub type OutOfRange = grid.OutOfRange

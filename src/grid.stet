@@ -69,6 +69,23 @@ pub spec fn Neighbors.have_between(self, point: Ratio) -> Bool {
   @below.exact().is_below(point) and point.is_below(@above.exact())
 }
 
+// A point that isn't between the neighbors is no nearer to the value than they are.
+internal proof fn Neighbors.are_nearest(self, value: Ratio, point: Ratio) {
+  require @surround(value), not @have_between(point)
+  claim if point.is_at_most(value) {
+    point.is_at_most(@below.exact()) and point.is_at_most(@above.exact())
+  }
+
+  claim if value.is_at_most(point) {
+    @above.exact().is_at_most(point) and @below.exact().is_at_most(point)
+  }
+
+  order_is_transitive(point, value, @above.exact())
+  order_is_transitive(point, value, @below.exact())
+  order_is_transitive(@below.exact(), value, point)
+  order_is_transitive(@above.exact(), value, point)
+}
+
 // Goes up if the threshold is below the chance of going up, and otherwise down.
 fn Neighbors.choose<B: BitSource>(self, edit threshold: Threshold, edit bits: B) -> Fraction
     fails B.Failure {
@@ -152,12 +169,14 @@ OutOfRange is Shown {
 }
 
 // Why a grid couldn't be made.
-pub type BadGrid = no_values
+pub type BadGrid = no_values | step_not_positive | end_between_steps(Fraction)
 
 BadGrid is Shown {
   fn text(self) -> Text {
     match self {
       :no_values => "a grid needs at least one value"
+      :step_not_positive => "a grid's step must be more than 0"
+      :end_between_steps(end) => "the grid can't end at {end}, which is between two of its steps"
     }
   }
 }

@@ -7,6 +7,9 @@ import big
 
 pub spec data Ratio { top: Int, bottom: Int } where bottom > 0
 
+// `any n: Int` would only cover 64 bits, and `any n: Whole` has no limit.
+pub spec data Whole { value: Int }
+
 pub spec fn whole(number: Int) -> Ratio { Ratio { top: number, bottom: 1 } }
 
 pub spec fn Ratio.equals(self, other: Ratio) -> Bool { @top * other.bottom == other.top * @bottom }
@@ -41,4 +44,21 @@ pub proof fn order_is_transitive(a: Ratio, b: Ratio, c: Ratio) {
   claim if a.is_at_most(b) and b.is_at_most(c) { a.is_at_most(c) }
   claim if a.is_at_most(b) and b.is_below(c) { a.is_below(c) }
   claim if a.is_below(b) and b.is_at_most(c) { a.is_below(c) }
+}
+
+pub proof fn equals_compare_alike(a: Ratio, same_a: Ratio, b: Ratio, same_b: Ratio) {
+  require a.equals(same_a), b.equals(same_b)
+  claim a.is_below(b) == same_a.is_below(same_b)
+  claim b.is_below(a) == same_b.is_below(same_a)
+}
+
+pub proof fn adding_keeps_order(a: Ratio, b: Ratio, start: Ratio) {
+  claim start.plus(a).is_below(start.plus(b)) == a.is_below(b)
+  claim start.plus(b).is_below(start.plus(a)) == b.is_below(a)
+}
+
+pub proof fn scaling_keeps_order(a: Ratio, b: Ratio, factor: Ratio) {
+  require whole(0).is_below(factor)
+  claim a.times(factor).is_below(b.times(factor)) == a.is_below(b)
+  claim b.times(factor).is_below(a.times(factor)) == b.is_below(a)
 }

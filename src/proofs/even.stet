@@ -1,0 +1,88 @@
+// Lemmas about evenly spaced points.
+
+part of even
+
+proof fn position_leads_to_value(
+  value: Ratio,
+  origin: Ratio,
+  step: Ratio,
+  offset: Ratio,
+  position: Ratio,
+) {
+  require offset.equals(value.minus(origin)), position.times(step).equals(offset)
+  claim is_at(value, position, origin, step)
+
+  prove position.times(step).equals(value.minus(origin))
+}
+
+proof fn steps_lead_to_neighbors(
+  n: Int,
+  origin: Ratio,
+  step: Ratio,
+  distance: Ratio,
+  below: Ratio,
+  above: Ratio,
+) {
+  require distance.equals(whole(n).times(step)),
+    below.equals(origin.plus(distance)),
+    above.equals(below.plus(step))
+  claim is_at(below, whole(n), origin, step) and is_at(above, whole(n + 1), origin, step)
+
+  prove is_at(below, whole(n), origin, step)
+}
+
+proof fn order_follows_position(
+  position: Ratio,
+  point: Ratio,
+  other_position: Ratio,
+  other: Ratio,
+  origin: Ratio,
+  step: Ratio,
+) {
+  require whole(0).is_below(step)
+  require is_at(point, position, origin, step), is_at(other, other_position, origin, step)
+  claim point.is_below(other) == position.is_below(other_position)
+  claim other.is_below(point) == other_position.is_below(position)
+
+  first = origin.plus(position.times(step))
+  second = origin.plus(other_position.times(step))
+  ratio.scaling_keeps_order(position, other_position, step)
+  ratio.adding_keeps_order(position.times(step), other_position.times(step), origin)
+  ratio.equals_compare_alike(point, first, other, second)
+}
+
+proof fn nothing_is_between_steps(n: Int, below: Ratio, above: Ratio, origin: Ratio, step: Ratio) {
+  require whole(0).is_below(step)
+  require is_at(below, whole(n), origin, step), is_at(above, whole(n + 1), origin, step)
+  claim is_on_step(below, origin, step) and is_on_step(above, origin, step)
+  claim every point: Ratio {
+    if is_on_step(point, origin, step) { not (below.is_below(point) and point.is_below(above)) }
+  }
+
+  whole_position_is_on_step(below, Whole { value: n }, origin, step)
+  whole_position_is_on_step(above, Whole { value: n + 1 }, origin, step)
+  prove every point: Ratio {
+    every m: Whole {
+      if is_at(point, whole(m.value), origin, step) {
+        not (below.is_below(point) and point.is_below(above))
+      }
+    }
+  } by {
+    order_follows_position(whole(n), below, whole(m.value), point, origin, step)
+    order_follows_position(whole(n + 1), above, whole(m.value), point, origin, step)
+  }
+}
+
+proof fn whole_position_is_on_step(point: Ratio, n: Whole, origin: Ratio, step: Ratio) {
+  require is_at(point, whole(n.value), origin, step)
+  claim is_on_step(point, origin, step)
+}
+
+proof fn equal_points_share_a_step(point: Ratio, other: Ratio, origin: Ratio, step: Ratio) {
+  require point.equals(other), is_on_step(point, origin, step)
+  claim is_on_step(other, origin, step)
+
+  prove every n: Whole {
+    if is_at(point, whole(n.value), origin, step) { is_at(other, whole(n.value), origin, step) }
+  }
+}
