@@ -4,6 +4,7 @@ pub module
 
 import ./src/bits
 import ./src/even
+import ./src/floating
 import ./src/fraction
 import ./src/grid
 import ./src/listed
@@ -13,6 +14,7 @@ pub type Fraction = fraction.Fraction
 
 pub trait Grid = grid.Grid
 pub type EvenGrid = even.EvenGrid
+pub type FloatGrid = floating.FloatGrid
 pub type ListedGrid = listed.ListedGrid
 pub type Neighbors = grid.Neighbors
 pub type OutOfRange = grid.OutOfRange

@@ -21,7 +21,7 @@ pub type EvenGrid {
 // or the values just inside it would have no neighbor on that side.
 pub fn EvenGrid.new(
   step: Fraction,
-  origin: Fraction = Fraction(0),
+  origin: Fraction = Fraction.zero(),
   lowest: Fraction? = none,
   highest: Fraction? = none,
 ) -> EvenGrid fails BadGrid {

@@ -25,6 +25,12 @@ pub fn Fraction.new(numerator: Int, denominator: Int = 1) -> Fraction {
   Fraction.from_integers(Integer.from_int(numerator), Integer.from_int(denominator))
 }
 
+pub fn Fraction.zero() -> Fraction {
+  claim result.exact() == whole(0)
+
+  Fraction.from_integer(Integer.from_int(0))
+}
+
 pub fn Fraction.from_integer(take number: Integer) -> Fraction {
   claim result.exact() == whole((old number).value())
 

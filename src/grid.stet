@@ -1,6 +1,5 @@
 // What every kind of grid has in common: finding a value's neighbors, and choosing between them.
 
-import big
 import ./bits { BitSource }
 import ./fraction { Fraction }
 import ./ratio { Ratio, order_is_transitive, whole }
@@ -149,11 +148,7 @@ proof fn share_of_gap(
 internal fn Neighbors.on_grid(value: Fraction) -> Neighbors {
   claim result.below == value and result.above == value and result.chance_up.exact().top == 0
 
-  Neighbors {
-    below: value,
-    above: value,
-    chance_up: Fraction.from_integer(big.Integer.from_int(0)),
-  }
+  Neighbors { below: value, above: value, chance_up: Fraction.zero() }
 }
 
 // A value that's beyond one of the grid's ends. No choice of grid values could average out to it.
@@ -169,7 +164,7 @@ OutOfRange is Shown {
 }
 
 // Why a grid couldn't be made.
-pub type BadGrid = no_values | step_not_positive | end_between_steps(Fraction)
+pub type BadGrid = no_values | step_not_positive | end_between_steps(Fraction) | radix_below_two
 
 BadGrid is Shown {
   fn text(self) -> Text {
@@ -177,6 +172,7 @@ BadGrid is Shown {
       :no_values => "a grid needs at least one value"
       :step_not_positive => "a grid's step must be more than 0"
       :end_between_steps(end) => "the grid can't end at {end}, which is between two of its steps"
+      :radix_below_two => "a grid's radix must be at least 2"
     }
   }
 }

@@ -62,3 +62,7 @@ pub proof fn scaling_keeps_order(a: Ratio, b: Ratio, factor: Ratio) {
   claim a.times(factor).is_below(b.times(factor)) == a.is_below(b)
   claim b.times(factor).is_below(a.times(factor)) == b.is_below(a)
 }
+
+pub proof fn subtracting_reverses_order(a: Ratio, b: Ratio, start: Ratio) {
+  claim start.minus(a).is_below(start.minus(b)) == b.is_below(a)
+}

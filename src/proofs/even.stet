@@ -78,11 +78,41 @@ proof fn whole_position_is_on_step(point: Ratio, n: Whole, origin: Ratio, step: 
   claim is_on_step(point, origin, step)
 }
 
-proof fn equal_points_share_a_step(point: Ratio, other: Ratio, origin: Ratio, step: Ratio) {
+internal proof fn equal_points_share_a_step(
+  point: Ratio,
+  other: Ratio,
+  origin: Ratio,
+  step: Ratio,
+) {
   require point.equals(other), is_on_step(point, origin, step)
   claim is_on_step(other, origin, step)
 
   prove every n: Whole {
     if is_at(point, whole(n.value), origin, step) { is_at(other, whole(n.value), origin, step) }
+  }
+}
+
+internal proof fn multiple_is_on_step(point: Ratio, count: Int, step: Ratio) {
+  require point.equals(whole(count).times(step))
+  claim is_on_step(point, whole(0), step) and is_on_step(whole(0).minus(point), whole(0), step)
+
+  whole_position_is_on_step(point, Whole { value: count }, whole(0), step)
+  whole_position_is_on_step(whole(0).minus(point), Whole { value: -count }, whole(0), step)
+}
+
+internal proof fn coarse_steps_are_fine_steps(
+  point: Ratio,
+  coarse: Ratio,
+  count: Int,
+  fine: Ratio,
+) {
+  require is_on_step(point, whole(0), coarse), coarse.equals(whole(count).times(fine))
+  claim is_on_step(point, whole(0), fine)
+
+  prove every n: Whole {
+    if is_at(point, whole(n.value), whole(0), coarse) { is_on_step(point, whole(0), fine) }
+  } by {
+    prove whole(n.value).times(coarse).equals(whole(n.value * count).times(fine))
+    multiple_is_on_step(point, n.value * count, fine)
   }
 }
