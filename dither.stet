@@ -9,6 +9,7 @@ import ./src/fraction
 import ./src/grid
 import ./src/listed
 import ./src/ratio
+import ./src/sequence
 
 pub type Fraction = fraction.Fraction
 
@@ -19,6 +20,8 @@ pub type ListedGrid = listed.ListedGrid
 pub type Neighbors = grid.Neighbors
 pub type OutOfRange = grid.OutOfRange
 pub type BadGrid = grid.BadGrid
+
+pub type Sequence = sequence.Sequence
 
 pub trait BitSource = bits.BitSource
 pub type ByteBits = bits.ByteBits

@@ -61,6 +61,8 @@ pub EvenGrid is Grid {
   }
 
   fn neighbors(self, value: Fraction) -> Neighbors fails OutOfRange {
+    claim if succeeds { result.are_apart_by(@step.exact()) }
+
     if @lowest is some(end) and value.compare(end) < 0 { fail :too_low(value) }
     if @highest is some(end) and value.compare(end) > 0 { fail :too_high(value) }
     neighbors = neighbors_by_step(value, @origin, @step)
@@ -82,7 +84,7 @@ internal spec fn is_on_step(point: Ratio, origin: Ratio, step: Ratio) -> Bool {
 // Returns a value's neighbors among steps that have no ends.
 internal fn neighbors_by_step(value: Fraction, origin: Fraction, step: Fraction) -> Neighbors {
   proved require whole(0).is_below(step.exact())
-  claim result.surround(value.exact())
+  claim result.surround(value.exact()) and result.are_apart_by(step.exact())
   claim is_on_step(result.below.exact(), origin.exact(), step.exact())
   claim is_on_step(result.above.exact(), origin.exact(), step.exact())
   claim every point: Ratio {

@@ -31,6 +31,12 @@ pub fn Fraction.zero() -> Fraction {
   Fraction.from_integer(Integer.from_int(0))
 }
 
+pub fn Fraction.one() -> Fraction {
+  claim result.exact() == whole(1)
+
+  Fraction.from_integer(Integer.from_int(1))
+}
+
 pub fn Fraction.from_integer(take number: Integer) -> Fraction {
   claim result.exact() == whole((old number).value())
 

@@ -47,6 +47,15 @@ pub spec fn Grid.rounds_to(self, value: Ratio, rounded: Ratio) -> Bool {
   }
 }
 
+internal proof fn Grid.neighbors_are_roundings(self, value: Ratio, neighbors: Neighbors) {
+  require neighbors.surround(value), @has(neighbors.below.exact()), @has(neighbors.above.exact())
+  require every point: Ratio {
+    if @has(point) { not neighbors.have_between(point) }
+  }
+
+  claim @rounds_to(value, neighbors.below.exact()) and @rounds_to(value, neighbors.above.exact())
+}
+
 // The two results that a value can have. For a value on the grid, both are the value itself.
 pub type Neighbors {
   pub readonly below: Fraction,
@@ -66,6 +75,11 @@ pub spec fn Neighbors.surround(self, value: Ratio) -> Bool {
 
 pub spec fn Neighbors.have_between(self, point: Ratio) -> Bool {
   @below.exact().is_below(point) and point.is_below(@above.exact())
+}
+
+// Whether the neighbors are one step apart, unless there's no choice between them.
+pub spec fn Neighbors.are_apart_by(self, step: Ratio) -> Bool {
+  @chance_up.exact().top == 0 or @above.exact().equals(@below.exact().plus(step))
 }
 
 // A point that isn't between the neighbors is no nearer to the value than they are.

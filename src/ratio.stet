@@ -34,6 +34,11 @@ pub spec fn Ratio.times(self, other: Ratio) -> Ratio {
 
 pub spec fn Ratio.abs(self) -> Ratio { Ratio { top: max(@top, -@top), bottom: @bottom } }
 
+// Whether two numbers are less than `distance` apart.
+pub spec fn Ratio.is_near(self, other: Ratio, distance: Ratio) -> Bool {
+  @minus(other).abs().is_below(distance)
+}
+
 pub spec fn power(base: Int, exponent: Int) -> Ratio {
   require base > 0
 
@@ -65,4 +70,21 @@ pub proof fn scaling_keeps_order(a: Ratio, b: Ratio, factor: Ratio) {
 
 pub proof fn subtracting_reverses_order(a: Ratio, b: Ratio, start: Ratio) {
   claim start.minus(a).is_below(start.minus(b)) == b.is_below(a)
+}
+
+pub proof fn equality_is_transitive(a: Ratio, b: Ratio, c: Ratio) {
+  require a.equals(b), b.equals(c)
+  claim a.equals(c)
+}
+
+pub proof fn equal_differences(a: Ratio, same_a: Ratio, b: Ratio) {
+  require a.equals(same_a)
+  claim a.minus(b).equals(same_a.minus(b)) and b.minus(a).equals(b.minus(same_a))
+}
+
+pub proof fn equals_are_as_small(a: Ratio, same_a: Ratio, limit: Ratio) {
+  require a.equals(same_a)
+  claim a.abs().is_below(limit) == same_a.abs().is_below(limit)
+
+  equals_compare_alike(a.abs(), same_a.abs(), limit, limit)
 }

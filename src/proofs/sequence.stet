@@ -1,0 +1,159 @@
+// Lemmas about a sequence's totals.
+
+part of sequence
+
+proof fn narrowing_keeps_bounds(before: Threshold, after: Threshold, owed: Ratio) {
+  require before.is_between(owed, owed.plus(whole(1))),
+    after.is_between(before.low(), before.high())
+  claim after.is_between(owed, owed.plus(whole(1)))
+
+  order_is_transitive(owed, before.low(), after.low())
+  order_is_transitive(after.high(), before.high(), owed.plus(whole(1)))
+}
+
+proof fn paying_keeps_bounds(
+  threshold: Threshold,
+  before: Ratio,
+  share: Ratio,
+  due: Ratio,
+  is_up: Bool,
+  after: Ratio,
+) {
+  require threshold.is_between(before, before.plus(whole(1)))
+  require whole(0).is_at_most(share), share.is_below(whole(1)), due.equals(before.plus(share))
+  require if is_up { threshold.high().is_at_most(due) } else { due.is_at_most(threshold.low()) }
+  require if is_up { after.equals(due.minus(whole(1))) } else { after == due }
+  claim threshold.is_between(after, after.plus(whole(1)))
+  claim after.equals(before.plus(share).minus(whole(if is_up { 1 } else { 0 })))
+  claim if is_up { share.top != 0 }
+
+  (low, high) = (threshold.low(), threshold.high())
+  prove low.is_below(high)
+  share_is_under_a_step(before, share, due)
+  if is_up {
+    ratio.equal_differences(due, before.plus(share), whole(1))
+    ratio.equality_is_transitive(after, due.minus(whole(1)), before.plus(share).minus(whole(1)))
+    order_is_transitive(after, due.minus(whole(1)), before)
+    prove due.is_at_most(after.plus(whole(1)))
+    order_is_transitive(after, before, low)
+    order_is_transitive(high, due, after.plus(whole(1)))
+    order_is_transitive(before, low, high)
+    order_is_transitive(before, high, due)
+  } else {
+    ratio.adding_keeps_order(before, after, whole(1))
+    order_is_transitive(high, before.plus(whole(1)), after.plus(whole(1)))
+  }
+}
+
+proof fn share_is_under_a_step(before: Ratio, share: Ratio, due: Ratio) {
+  require whole(0).is_at_most(share), share.is_below(whole(1)), due.equals(before.plus(share))
+  claim before.is_at_most(due) and due.minus(whole(1)).is_at_most(before)
+  claim if before.is_below(due) { share.top != 0 }
+
+  ratio.adding_keeps_order(whole(0), share, before)
+  ratio.adding_keeps_order(share, whole(1), before)
+  order_is_transitive(before, before.plus(share), due)
+  order_is_transitive(due, before.plus(share), before.plus(whole(1)))
+}
+
+proof fn Sequence.drifts_by_the_error(
+  self,
+  earlier: Sequence,
+  value: Ratio,
+  neighbors: Neighbors,
+  is_up: Bool,
+) {
+  spec share = neighbors.chance_up.exact()
+  spec paid = whole(if is_up { 1 } else { 0 })
+  spec rounded = if is_up { neighbors.above.exact() } else { neighbors.below.exact() }
+
+  require @follows(earlier), neighbors.surround(value), neighbors.are_apart_by(@grid.step.exact())
+  require @owed.exact().equals(earlier.owed.exact().plus(share).minus(paid))
+  require if is_up { share.top != 0 }
+
+  claim @continues(earlier, value, rounded)
+
+  step = @grid.step.exact()
+  error_in_steps(neighbors.below.exact(), neighbors.above.exact(), share, value, step)
+  drift_in_steps(earlier.owed.exact(), share, paid, @owed.exact(), step)
+  ratio.equality_is_transitive(
+    @exact_drift().minus(earlier.exact_drift()),
+    paid.minus(share).times(step),
+    rounded.minus(value),
+  )
+}
+
+proof fn error_in_steps(below: Ratio, above: Ratio, share: Ratio, value: Ratio, step: Ratio) {
+  require below.plus(share.times(above.minus(below))).equals(value)
+  require share.top == 0 or above.equals(below.plus(step))
+  claim whole(0).minus(share).times(step).equals(below.minus(value))
+  claim if share.top != 0 { whole(1).minus(share).times(step).equals(above.minus(value)) }
+
+  prove share.times(above.minus(below)).equals(share.times(step))
+  prove below.plus(share.times(step)).equals(value)
+
+  if share.top != 0 {
+    ratio.equal_differences(above, below.plus(step), value)
+    ratio.equal_differences(value, below.plus(share.times(step)), below.plus(step))
+    ratio.equality_is_transitive(
+      above.minus(value),
+      below.plus(step).minus(value),
+      below.plus(step).minus(below.plus(share.times(step))),
+    )
+    ratio.equality_is_transitive(
+      above.minus(value),
+      below.plus(step).minus(below.plus(share.times(step))),
+      whole(1).minus(share).times(step),
+    )
+  }
+}
+
+proof fn drift_in_steps(before: Ratio, share: Ratio, paid: Ratio, after: Ratio, step: Ratio) {
+  require after.equals(before.plus(share).minus(paid))
+  claim whole(0)
+    .minus(after.times(step))
+    .minus(whole(0).minus(before.times(step)))
+    .equals(paid.minus(share).times(step))
+}
+
+// Two amounts owed are less than a step apart if each has the same threshold within a step above
+// it.
+proof fn same_threshold_is_near(threshold: Threshold, first: Ratio, second: Ratio, step: Ratio) {
+  require whole(0).is_below(step)
+  require threshold.is_between(first, first.plus(whole(1))),
+    threshold.is_between(second, second.plus(whole(1)))
+  claim whole(0).minus(first.times(step)).is_near(whole(0).minus(second.times(step)), step)
+
+  (low, high) = (threshold.low(), threshold.high())
+  prove low.is_below(high)
+  order_is_transitive(first, low, high)
+  order_is_transitive(second, low, high)
+  order_is_transitive(first, high, second.plus(whole(1)))
+  order_is_transitive(second, high, first.plus(whole(1)))
+  under_a_step_ahead(first, second, step)
+  under_a_step_ahead(second, first, step)
+}
+
+proof fn under_a_step_ahead(first: Ratio, second: Ratio, step: Ratio) {
+  require whole(0).is_below(step), first.is_below(second.plus(whole(1)))
+  claim first.times(step).minus(second.times(step)).is_below(step)
+
+  ratio.scaling_keeps_order(first.minus(second), whole(1), step)
+  order_is_transitive(
+    first.times(step).minus(second.times(step)),
+    first.minus(second).times(step),
+    step,
+  )
+}
+
+proof fn Sequence.drift_is_under_a_step(self, drift: Ratio) {
+  require drift.equals(@exact_drift())
+  claim drift.abs().is_below(@grid.step.exact())
+
+  same_threshold_is_near(@threshold, @owed.exact(), whole(0), @grid.step.exact())
+  ratio.equals_are_as_small(
+    drift,
+    @exact_drift().minus(whole(0).minus(whole(0).times(@grid.step.exact()))),
+    @grid.step.exact(),
+  )
+}

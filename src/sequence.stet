@@ -1,0 +1,106 @@
+// Rounds one value after another, and keeps their running total close to the true one.
+//
+// This is systematic sampling. Counted in steps, the rounded total is always ceil(true total - t),
+// for one random threshold t from 0 to 1. That averages out to the true total. Each result is the
+// difference of two such totals, so it averages out to its own value.
+
+part proofs/sequence
+
+import ./bits { BitSource }
+import ./even { EvenGrid }
+import ./fraction { Fraction }
+import ./grid { Grid, Neighbors, OutOfRange }
+import ./ratio { Ratio, order_is_transitive, whole }
+import ./threshold { Threshold }
+
+// `owed` is how many steps the results so far are short of the values, and may be negative.
+pub type Sequence { pub readonly grid: EvenGrid, threshold: Threshold, owed: Fraction }
+  claim @threshold.is_between(@owed.exact(), @owed.exact().plus(whole(1)))
+
+pub fn Sequence.new(take grid: EvenGrid) -> Sequence {
+  claim result.grid == old grid and result.exact_drift().equals(whole(0))
+
+  Sequence { grid, threshold: Threshold(), owed: Fraction.zero() }
+}
+
+// Rounds the next value. If that fails, the value isn't counted, and the sequence can carry on. If
+// it was `bits` that failed, pass the same value again with more of them, and there's no bias.
+pub fn Sequence.round<B: BitSource>(edit self, value: Fraction, edit bits: B) -> Fraction
+    fails OutOfRange | B.Failure {
+  claim (fails OutOfRange) == not @grid.covers(value.exact())
+  claim if succeeds { @grid.rounds_to(value.exact(), result.exact()) }
+  claim if succeeds and @grid.has(value.exact()) { result.exact().equals(value.exact()) }
+  claim if succeeds { @continues(old self, value.exact(), result.exact()) }
+  claim if fails { @continues(old self, whole(0), whole(0)) }
+
+  neighbors = @grid.neighbors(value)
+  is_up = @goes_up(neighbors.chance_up, edit bits)
+  proof {
+    @grid.neighbors_are_roundings(value.exact(), neighbors)
+    @drifts_by_the_error(old self, value.exact(), neighbors, is_up)
+  }
+
+  if is_up { neighbors.above } else { neighbors.below }
+}
+
+// Adds a part of a step to what's owed, and pays a whole one once that passes the threshold.
+fn Sequence.goes_up<B: BitSource>(edit self, share: Fraction, edit bits: B) -> Bool
+    fails B.Failure {
+  proved require whole(0).is_at_most(share.exact()) and share.exact().is_below(whole(1))
+  claim @follows(old self)
+  claim if fails { @owed == old @owed }
+  claim if succeeds {
+    @owed.exact()
+      .equals((old @owed).exact().plus(share.exact()).minus(whole(if result { 1 } else { 0 })))
+  }
+
+  claim if succeeds and result { share.exact().top != 0 }
+
+  spec before = self
+  due = @owed.add(share)
+  is_up = @threshold.is_below(due, edit bits) catch e {
+    proof narrowing_keeps_bounds(before.threshold, @threshold, @owed.exact())
+    fail e
+  }
+
+  spec exact_due = due.exact()
+  @owed = if is_up { due.sub(Fraction.one()) } else { due }
+  proof {
+    narrowing_keeps_bounds(before.threshold, @threshold, before.owed.exact())
+    paying_keeps_bounds(
+      @threshold,
+      before.owed.exact(),
+      share.exact(),
+      exact_due,
+      is_up,
+      @owed.exact(),
+    )
+  }
+
+  is_up
+}
+
+// Returns the total of the results so far, minus the total of the values.
+pub fn Sequence.drift(self) -> Fraction {
+  claim result.exact().equals(@exact_drift())
+  claim result.exact().abs().is_below(@grid.step.exact())
+
+  drift = @owed.mul(@grid.step).neg()
+  proof @drift_is_under_a_step(drift.exact())
+  drift
+}
+
+pub spec fn Sequence.exact_drift(self) -> Ratio {
+  whole(0).minus(@owed.exact().times(@grid.step.exact()))
+}
+
+// Whether this is what `earlier` became, by rounding values that total `exact` to results that
+// total `rounded`.
+pub spec fn Sequence.continues(self, earlier: Sequence, exact: Ratio, rounded: Ratio) -> Bool {
+  @follows(earlier) and @exact_drift().minus(earlier.exact_drift()).equals(rounded.minus(exact))
+}
+
+// Whether two sequences have the same grid, and the same threshold as far as the earlier one knew.
+pub spec fn Sequence.follows(self, earlier: Sequence) -> Bool {
+  @grid == earlier.grid and @threshold.is_between(earlier.threshold.low(), earlier.threshold.high())
+}

@@ -1,0 +1,60 @@
+import random
+import ./bits { ByteBits, OutOfBits }
+import ./odds { Bracket, expect_unbiased, outcomes }
+
+test "tiny updates add up, where rounding to the nearest step would lose them all" (seed: Int) {
+  var sequence = Sequence(EvenGrid(Fraction(1))), rng = random.new(seed), total = Fraction(0)
+  for _ in 0..300 {
+    total = total.add(sequence.round(Fraction(1, 100), edit rng))
+  }
+
+  expect total == Fraction(3) and sequence.drift() == Fraction(0)
+}
+
+test "the drift is the error of the running total" (numerators: List<i8>, seed: Int) {
+  step = Fraction(2, 5)
+  var sequence = Sequence(EvenGrid(step, Fraction(1, 7)))
+  var rng = random.new(seed)
+  var error = Fraction(0)
+  for at, numerator in numerators {
+    value = Fraction(numerator, at + 1)
+    error = error.add(sequence.round(value, edit rng)).sub(value)
+    expect sequence.drift() == error and error.abs().compare(step) < 0
+  }
+}
+
+type Twelfths = List<i8> where it.size <= 8
+
+test "each value keeps its own odds" (twelfths: Twelfths) {
+  // The grid is 1/12 + 3n/4, which is 1 + 9n in twelfths.
+  grid = EvenGrid(Fraction(3, 4), Fraction(1, 12))
+  brackets = twelfths.map(number => Bracket {
+    below: Fraction(1 + 9 * (Int(number) - 1).floor_div(9), 12),
+    value: Fraction(number, 12),
+    above: Fraction(1 + 9 * (Int(number) - 1).ceil_div(9), 12),
+  })
+
+  expect_unbiased(brackets, outcomes((edit bits) => {
+    var sequence = Sequence(grid)
+    brackets.map(bracket => sequence.round(bracket.value, edit bits))
+  }))
+}
+
+test "a value that's out of range isn't counted, and the total may pass the grid's end" {
+  var sequence = Sequence(EvenGrid(Fraction(1), highest: Fraction(1))), bits = ByteBits([0])
+  expect sequence.round(Fraction(3, 4), edit bits) == Fraction(1)
+  expect sequence.round(Fraction(5, 4), edit bits) fails OutOfRange.too_high(_)
+  expect sequence.drift() == Fraction(1, 4)
+  expect sequence.round(Fraction(3, 4), edit bits) == Fraction(1)
+}
+
+test "running out of bits changes no result, once more arrive" (rest: u8) {
+  grid = EvenGrid(Fraction(1))
+  var interrupted = Sequence(grid), first = ByteBits([0b0101_0101]), second = ByteBits([rest, 0])
+  expect interrupted.round(Fraction(1, 3), edit first) fails OutOfBits {}
+
+  var steady = Sequence(grid), both = ByteBits([0b0101_0101, rest, 0])
+  for _ in 0..6 {
+    expect interrupted.round(Fraction(1, 3), edit second) == steady.round(Fraction(1, 3), edit both)
+  }
+}
