@@ -17,6 +17,11 @@ pub spec fn Fraction.exact(self) -> Ratio {
   Ratio { top: @numerator.value(), bottom: @denominator.value() }
 }
 
+pub spec fn exact_sum(values: [Fraction]) -> Ratio {
+  last = values.last() else return whole(0)
+  exact_sum(values[..values.size - 1]).plus(last.exact())
+}
+
 // `Fraction(1, 3)` is a third, and `Fraction(5)` is five.
 pub fn Fraction.new(numerator: Int, denominator: Int = 1) -> Fraction {
   require denominator != 0
@@ -114,6 +119,27 @@ pub fn Fraction.add(self, other: Fraction) -> Fraction {
     numerator: rest.first,
     denominator: bottoms.first.mul(bottoms.second).mul(rest.second),
   }
+}
+
+pub fn Fraction.sum(values: [Fraction]) -> Fraction {
+  claim result.exact().equals(exact_sum(values))
+
+  var total = Fraction.zero()
+  for at, value in values {
+    invariant total.exact().equals(exact_sum(values[..at]))
+
+    spec before = total.exact()
+    total = total.add(value)
+    proof ratio.sum_of_equals(
+      total.exact(),
+      before,
+      exact_sum(values[..at]),
+      value.exact(),
+      value.exact(),
+    )
+  }
+
+  total
 }
 
 pub fn Fraction.sub(self, other: Fraction) -> Fraction {

@@ -88,3 +88,10 @@ pub proof fn equals_are_as_small(a: Ratio, same_a: Ratio, limit: Ratio) {
 
   equals_compare_alike(a.abs(), same_a.abs(), limit, limit)
 }
+
+pub proof fn sum_of_equals(sum: Ratio, a: Ratio, same_a: Ratio, b: Ratio, same_b: Ratio) {
+  require sum.equals(a.plus(b)), a.equals(same_a), b.equals(same_b)
+  claim sum.equals(same_a.plus(same_b))
+
+  equality_is_transitive(sum, a.plus(b), same_a.plus(same_b))
+}

@@ -8,7 +8,7 @@ part proofs/sequence
 
 import ./bits { BitSource }
 import ./even { EvenGrid }
-import ./fraction { Fraction }
+import ./fraction { Fraction, exact_sum }
 import ./grid { Grid, Neighbors, OutOfRange }
 import ./ratio { Ratio, order_is_transitive, whole }
 import ./threshold { Threshold }
@@ -41,6 +41,57 @@ pub fn Sequence.round<B: BitSource>(edit self, value: Fraction, edit bits: B) ->
   }
 
   if is_up { neighbors.above } else { neighbors.below }
+}
+
+// Rounds a list so that every running total is less than a step from the true one, and so is the
+// total of every other run of consecutive values.
+pub fn Sequence.round_all<B: BitSource>(
+  grid: EvenGrid,
+  values: [Fraction],
+  edit bits: B,
+) -> List<Fraction> fails OutOfRange | B.Failure {
+  claim if fails OutOfRange(_) {
+    any value in values { not grid.covers(value.exact()) }
+  }
+
+  claim if succeeds { result.size == values.size }
+  claim if succeeds {
+    every at, value in values {
+      grid.covers(value.exact()) and grid.rounds_to(value.exact(), result[at].exact())
+    }
+  }
+
+  claim if succeeds { every_run_is_near(result, values, grid.step.exact()) }
+
+  var sequence = Sequence(grid), results = List<Fraction>()
+  spec var history: List<Sequence> = [sequence]
+  for at, value in values {
+    invariant sequence.grid == grid
+      and results.size == at
+      and history.size == at + 1
+      and history[at] == sequence
+    invariant every i in 0..at {
+      grid.covers(values[i].exact()) and grid.rounds_to(values[i].exact(), results[i].exact())
+    }
+
+    invariant history[0].grid == grid and is_history(history, values[..at], results)
+
+    rounded = sequence.round(value, edit bits)
+    spec history = history + [sequence]
+    results.push(rounded)
+  }
+
+  proof runs_are_within_a_step(history, values, results)
+  results
+}
+
+pub spec fn every_run_is_near(results: [Fraction], values: [Fraction], distance: Ratio) -> Bool {
+  opaque
+  results.size == values.size and every end in 0..=values.size {
+    every start in 0..=end {
+      exact_sum(results[start..end]).is_near(exact_sum(values[start..end]), distance)
+    }
+  }
 }
 
 // Adds a part of a step to what's owed, and pays a whole one once that passes the threshold.

@@ -58,3 +58,33 @@ test "running out of bits changes no result, once more arrive" (rest: u8) {
     expect interrupted.round(Fraction(1, 3), edit second) == steady.round(Fraction(1, 3), edit both)
   }
 }
+
+test "whatever the bits, every run of a list is within a step" (twelfths: Twelfths) {
+  grid = EvenGrid(Fraction(5, 7))
+  values = twelfths.map(number => Fraction(number, 12))
+  for outcome in outcomes((edit bits) => Sequence.round_all(grid, values, edit bits)) {
+    for end in 0..=values.size {
+      for start in 0..end {
+        error = Fraction.sum(outcome.values[start..end]).sub(Fraction.sum(values[start..end]))
+        expect error.abs().compare(grid.step) < 0
+      }
+    }
+  }
+}
+
+test "a list is rounded as a stream is" (twelfths: Twelfths, seed: Int) {
+  grid = EvenGrid(Fraction(1))
+  values = twelfths.map(number => Fraction(number, 12))
+  var sequence = Sequence(grid), rng = random.new(seed), same_rng = random.new(seed)
+  streamed = values.map(value => sequence.round(value, edit rng))
+  expect Sequence.round_all(grid, values, edit same_rng) == streamed
+}
+
+test "a list is refused for its first value that's out of range" {
+  grid = EvenGrid(Fraction(1), lowest: Fraction(0))
+  var rng = random.new(1)
+  values = [Fraction(1, 2), Fraction(-1, 2), Fraction(-5)]
+  expect Sequence.round_all(grid, values, edit rng) fails OutOfRange.too_low(value)
+    and value == values[1]
+  expect Sequence.round_all(grid, [], edit rng) == []
+}

@@ -157,3 +157,121 @@ proof fn Sequence.drift_is_under_a_step(self, drift: Ratio) {
     @grid.step.exact(),
   )
 }
+
+internal proof fn Sequence.continues_itself(self) { claim @continues(self, whole(0), whole(0)) }
+
+// Two runs, one after the other, make one run.
+internal proof fn runs_join(
+  first: Sequence,
+  middle: Sequence,
+  last: Sequence,
+  exact: (Ratio, Ratio),
+  rounded: (Ratio, Ratio),
+) {
+  require middle.continues(first, exact.0, rounded.0), last.continues(middle, exact.1, rounded.1)
+  claim last.continues(first, exact.0.plus(exact.1), rounded.0.plus(rounded.1))
+
+  order_is_transitive(first.threshold.low(), middle.threshold.low(), last.threshold.low())
+  order_is_transitive(last.threshold.high(), middle.threshold.high(), first.threshold.high())
+  changes_add_up(first.exact_drift(), middle.exact_drift(), last.exact_drift(), exact, rounded)
+}
+
+proof fn changes_add_up(
+  first: Ratio,
+  middle: Ratio,
+  last: Ratio,
+  exact: (Ratio, Ratio),
+  rounded: (Ratio, Ratio),
+) {
+  require middle.minus(first).equals(rounded.0.minus(exact.0)),
+    last.minus(middle).equals(rounded.1.minus(exact.1))
+  claim last.minus(first).equals(rounded.0.plus(rounded.1).minus(exact.0.plus(exact.1)))
+
+  errors = (rounded.0.minus(exact.0), rounded.1.minus(exact.1))
+  ratio.sum_of_equals(
+    last.minus(first),
+    middle.minus(first),
+    errors.0,
+    last.minus(middle),
+    errors.1,
+  )
+  ratio.equality_is_transitive(
+    last.minus(first),
+    errors.0.plus(errors.1),
+    rounded.0.plus(rounded.1).minus(exact.0.plus(exact.1)),
+  )
+}
+
+internal proof fn run_is_within_a_step(
+  first: Sequence,
+  last: Sequence,
+  exact: Ratio,
+  rounded: Ratio,
+) {
+  require last.continues(first, exact, rounded)
+  claim rounded.is_near(exact, first.grid.step.exact())
+
+  step = first.grid.step.exact()
+  narrowing_keeps_bounds(first.threshold, last.threshold, first.owed.exact())
+  same_threshold_is_near(last.threshold, last.owed.exact(), first.owed.exact(), step)
+  ratio.equals_are_as_small(
+    last.exact_drift().minus(first.exact_drift()),
+    rounded.minus(exact),
+    step,
+  )
+}
+
+// Whether `history` is a sequence's state before each of the values, and after the last.
+spec fn is_history(history: [Sequence], values: [Fraction], results: [Fraction]) -> Bool {
+  history.size == values.size + 1 and results.size == values.size and every at in 0..values.size {
+    history[at + 1].continues(history[at], values[at].exact(), results[at].exact())
+  }
+}
+
+proof fn history_has_run(
+  history: [Sequence],
+  values: [Fraction],
+  results: [Fraction],
+  start: Int,
+  end: Int,
+) {
+  require is_history(history, values, results), 0 <= start <= end <= values.size
+  decreases end
+  claim history[end].continues(
+    history[start],
+    exact_sum(values[start..end]),
+    exact_sum(results[start..end]),
+  )
+
+  if start == end {
+    history[start].continues_itself()
+  } else {
+    history_has_run(history, values, results, start, end - 1)
+    exact = (exact_sum(values[start..end - 1]), values[end - 1].exact())
+    rounded = (exact_sum(results[start..end - 1]), results[end - 1].exact())
+    runs_join(history[start], history[end - 1], history[end], exact, rounded)
+    prove exact_sum(values[start..end]) == exact.0.plus(exact.1)
+    prove exact_sum(results[start..end]) == rounded.0.plus(rounded.1)
+  }
+}
+
+proof fn runs_are_within_a_step(history: [Sequence], values: [Fraction], results: [Fraction]) {
+  require is_history(history, values, results)
+  claim every_run_is_near(results, values, history[0].grid.step.exact())
+
+  prove every end in 0..=values.size {
+    every start in 0..=end {
+      exact_sum(results[start..end])
+        .is_near(exact_sum(values[start..end]), history[0].grid.step.exact())
+    }
+  } by {
+    history_has_run(history, values, results, 0, start)
+    history_has_run(history, values, results, start, end)
+    run_is_within_a_step(
+      history[start],
+      history[end],
+      exact_sum(values[start..end]),
+      exact_sum(results[start..end]),
+    )
+  }
+}
