@@ -8,6 +8,7 @@ import ./src/floating
 import ./src/fraction
 import ./src/grid
 import ./src/listed
+import ./src/nested
 import ./src/ratio
 import ./src/sequence
 
@@ -22,6 +23,7 @@ pub type OutOfRange = grid.OutOfRange
 pub type BadGrid = grid.BadGrid
 
 pub type Sequence = sequence.Sequence
+pub type Nested = nested.Nested
 
 pub trait BitSource = bits.BitSource
 pub type ByteBits = bits.ByteBits

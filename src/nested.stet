@@ -1,0 +1,131 @@
+// Rounds values in nested groups, and keeps every subtotal close to the true one.
+//
+// Read from left to right, each group is a run of consecutive values. A Sequence keeps every run
+// within a step, so one pass takes care of all the levels at once.
+
+import ./bits { BitSource }
+import ./even { EvenGrid }
+import ./fraction { Fraction }
+import ./grid { Grid, OutOfRange }
+import ./ratio { Ratio, whole }
+import ./sequence { Sequence, run_is_within_a_step, runs_join }
+
+// A value, or a group of values and smaller groups.
+pub type Nested = value(Fraction) | group(List<Nested>)
+
+// Returns a group that has just these values.
+pub fn Nested.group_of(values: [Fraction]) -> Nested { :group(values.map(value => :value(value))) }
+
+// Returns the sum of the values at every depth.
+pub fn Nested.total(self) -> Fraction {
+  claim result.exact().equals(@exact_total())
+
+  match self {
+    :value(value) => value
+    :group(members) => {
+      var total = Fraction.zero()
+      for at, member in members {
+        invariant total.exact().equals(total_of(members[..at]))
+
+        spec before = total.exact()
+        subtotal = member.total()
+        total = total.add(subtotal)
+        proof ratio.sum_of_equals(
+          total.exact(),
+          before,
+          total_of(members[..at]),
+          subtotal.exact(),
+          member.exact_total(),
+        )
+      }
+
+      total
+    }
+  }
+}
+
+// Returns the same groups with each value rounded, so that every subtotal, and the grand total, is
+// less than a step from the true one.
+pub fn Nested.round<B: BitSource>(self, grid: EvenGrid, edit bits: B) -> Nested
+    fails OutOfRange | B.Failure {
+  claim if succeeds { result.is_rounding_of(self, grid) and @is_covered_by(grid) }
+  claim if fails OutOfRange(_) { not @is_covered_by(grid) }
+
+  var sequence = Sequence(grid)
+  @round_in(edit sequence, edit bits)
+}
+
+fn Nested.round_in<B: BitSource>(self, edit sequence: Sequence, edit bits: B) -> Nested
+    fails OutOfRange | B.Failure {
+  spec grid = (old sequence).grid
+
+  claim if succeeds { result.is_rounding_of(self, grid) and @is_covered_by(grid) }
+  claim if fails OutOfRange(_) { not @is_covered_by(grid) }
+  claim if succeeds {
+    sequence.continues(old sequence, @exact_total(), result.exact_total())
+  }
+
+  rounded: Nested = match self {
+    :value(value) => :value(sequence.round(value, edit bits))
+    :group(members) => {
+      var results = List<Nested>()
+      proof sequence.continues_itself()
+      for at, member in members {
+        invariant results.size == at
+        invariant every i in 0..at {
+          results[i].is_rounding_of(members[i], grid) and members[i].is_covered_by(grid)
+        }
+
+        invariant sequence.continues(old sequence, total_of(members[..at]), total_of(results))
+
+        spec before = sequence
+        next = member.round_in(edit sequence, edit bits)
+        proof runs_join(
+          old sequence,
+          before,
+          sequence,
+          (total_of(members[..at]), member.exact_total()),
+          (total_of(results), next.exact_total()),
+        )
+        results.push(next)
+      }
+
+      :group(results)
+    }
+  }
+
+  proof run_is_within_a_step(old sequence, sequence, @exact_total(), rounded.exact_total())
+  rounded
+}
+
+// The claims above are written in terms of these definitions, which are never compiled.
+
+pub spec fn Nested.exact_total(self) -> Ratio {
+  match self {
+    :value(value) => value.exact()
+    :group(members) => total_of(members)
+  }
+}
+
+spec fn total_of(members: [Nested]) -> Ratio {
+  if members.size == 0 { return whole(0) }
+  total_of(members[..members.size - 1]).plus(members[members.size - 1].exact_total())
+}
+
+// Whether this has the original's shape, with each value at a neighbor and each total within a
+// step.
+pub spec fn Nested.is_rounding_of(self, original: Nested, grid: EvenGrid) -> Bool {
+  @exact_total().is_near(original.exact_total(), grid.step.exact()) and match self {
+    :value(rounded) => original is :value(value) and grid.rounds_to(value.exact(), rounded.exact())
+    :group(results) => original is :group(members)
+      and results.size == members.size
+      and every i in 0..results.size { results[i].is_rounding_of(members[i], grid) }
+  }
+}
+
+pub spec fn Nested.is_covered_by(self, grid: EvenGrid) -> Bool {
+  match self {
+    :value(value) => grid.covers(value.exact())
+    :group(members) => every member in members { member.is_covered_by(grid) }
+  }
+}

@@ -1,0 +1,81 @@
+import random
+import ./odds { Bracket, expect_unbiased, outcomes }
+
+// A generated tree, whose values are counted in twelfths.
+type Shape = leaf(i8) | branch(List<Shape>)
+
+// Each value adds about 40 strings of bits to try, so the trees that try them all are kept small.
+type SmallShape = Shape where leaves(build(it)).size <= 10
+
+fn build(shape: Shape) -> Nested {
+  match shape {
+    :leaf(twelfths) => :value(Fraction(twelfths, 12))
+    :branch(shapes) => :group(shapes.map(build))
+  }
+}
+
+fn leaves(nested: Nested) -> List<Fraction> {
+  match nested {
+    :value(value) => [value]
+    :group(members) => members.flat_map(leaves)
+  }
+}
+
+fn expect_totals_near(rounded: Nested, original: Nested, step: Fraction) {
+  expect rounded.total() == Fraction.sum(leaves(rounded))
+  expect rounded.total().sub(Fraction.sum(leaves(original))).abs().compare(step) < 0
+  match (rounded, original) {
+    (:group(results), :group(members)) => {
+      expect results.size == members.size
+      for at, member in members { expect_totals_near(results[at], member, step) }
+    }
+    else => { expect rounded is :value(_) and original is :value(_) }
+  }
+}
+
+test "whatever the bits, every subtotal is within a step and every value keeps its odds" (
+  shape: SmallShape,
+) {
+  original = build(shape)
+  grid = EvenGrid(Fraction(1))
+  brackets = leaves(original).map(value => Bracket {
+    below: Fraction.from_integer(value.floor()),
+    value,
+    above: Fraction.from_integer(value.neg().floor().neg()),
+  })
+
+  expect_unbiased(brackets, outcomes((edit bits) => {
+    rounded = original.round(grid, edit bits)
+    expect_totals_near(rounded, original, grid.step)
+    leaves(rounded)
+  }))
+}
+
+test "subtotals that are whole stay exact, at every level" (seed: Int) {
+  thirds = Nested.group_of(List.filled(3, Fraction(100, 3)))
+  half: Nested = :value(Fraction(1, 2))
+  budget: Nested = :group([half, :group([thirds, :group([]), thirds]), half])
+
+  var rng = random.new(seed)
+  rounded = budget.round(EvenGrid(Fraction(1)), edit rng)
+  expect rounded.total() == Fraction(201)
+  expect rounded is :group([_, :group([first, _, second]), _])
+    and first.total() == Fraction(100)
+    and second.total() == Fraction(100)
+}
+
+test "a value is found out of range at any depth, but a subtotal never is" {
+  grid = EvenGrid(Fraction(1), highest: Fraction(5))
+  var rng = random.new(1)
+  fine = Nested.group_of([Fraction(9, 2), Fraction(9, 2)])
+  expect fine.round(grid, edit rng).total() == Fraction(9)
+
+  bad: Nested = :group([fine, :group([Nested.group_of([Fraction(11, 2)])])])
+  expect bad.round(grid, edit rng) fails OutOfRange.too_high(value) and value == Fraction(11, 2)
+}
+
+test "subtotals are within a step in larger trees too" (shape: Shape, seed: Int) {
+  grid = EvenGrid(Fraction(3, 7), Fraction(1, 5))
+  var rng = random.new(seed)
+  expect_totals_near(build(shape).round(grid, edit rng), build(shape), grid.step)
+}
