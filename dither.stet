@@ -1,4 +1,12 @@
 // Rounds exact values up or down at random to a grid, with no drift on average.
+//
+//     var rng = random.new(seed)
+//     cents = EvenGrid(Fraction(1, 100))
+//     price = cents.round(Fraction(10, 3), edit rng)  // 3.34 a third of the time, and otherwise 3.33
+//     shares = Sequence.round_all(cents, List.filled(3, Fraction(10, 3)), edit rng)  // 10.00 in all
+//
+// Import `Grid` along with the kind of grid that you use, since `round` and `neighbors` belong to
+// it.
 
 pub module
 
@@ -14,19 +22,24 @@ import ./src/sequence
 
 pub type Fraction = fraction.Fraction
 
+// Rounding one value.
 pub trait Grid = grid.Grid
 pub type EvenGrid = even.EvenGrid
 pub type FloatGrid = floating.FloatGrid
 pub type ListedGrid = listed.ListedGrid
 pub type Neighbors = grid.Neighbors
-pub type OutOfRange = grid.OutOfRange
-pub type BadGrid = grid.BadGrid
 
+// Rounding many values on an even grid, with their totals kept close.
 pub type Sequence = sequence.Sequence
 pub type Nested = nested.Nested
 
+// Random bits. A `random.Rng` is a BitSource too.
 pub trait BitSource = bits.BitSource
 pub type ByteBits = bits.ByteBits
+
+// Failures.
+pub type OutOfRange = grid.OutOfRange
+pub type BadGrid = grid.BadGrid
 pub type OutOfBits = bits.OutOfBits
 
 // The numbers that the package's claims are written in.
