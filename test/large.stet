@@ -1,0 +1,61 @@
+// Runs large inputs through the built package, and prints how long each took.
+
+import dither { EvenGrid, FloatGrid, Fraction, Grid, ListedGrid, Nested, Sequence }
+import random
+
+const count = 200_000
+
+data Missed { error: Fraction }
+
+fn main() {
+  var rng = random.new(1)
+  values = List.filled_by(count, _ => Fraction(rng.below(1_000_000), 1 + rng.below(12)))
+  cents = EvenGrid(Fraction(1, 100))
+
+  // Each limit is six standard deviations or more of an unbiased total's error.
+  timed("even grid", () => round_each(cents, values, Fraction(15), edit rng))
+  timed("bfloat16", () => round_each(FloatGrid.bfloat16(), values, Fraction(2_000_000), edit rng))
+  timed("listed grid", () => {
+    grid = ListedGrid(List.filled_by(100_001, n => Fraction(10 * (n * 7919 % 100_001))))
+    round_each(grid, values, Fraction(15_000), edit rng)
+  })
+
+  timed("sequence", () => round_together(cents, values, edit rng))
+
+  // What's owed has the least common multiple of all the denominators, which gets to 43,000 bits.
+  timed("30,000 different denominators", () => {
+    round_together(cents, List.filled_by(30_000, n => Fraction(1, n + 1)), edit rng)
+  })
+
+  timed("groups 10,000 deep", () => {
+    var tree: Nested = :group([])
+    for start in 0..count by count / 10_000 {
+      var members: List<Nested> = [Nested.group_of(values[start..start + count / 10_000])]
+      members.push(tree)
+      tree = :group(members)
+    }
+
+    check_near(tree.round(cents, edit rng).total(), Fraction.sum(values), cents.step)
+  })
+}
+
+fn round_each(grid: any Grid, values: [Fraction], limit: Fraction, edit rng: random.Rng) {
+  results = values.map(value => grid.round(value, edit rng))
+  check_near(Fraction.sum(results), Fraction.sum(values), limit)
+}
+
+fn round_together(grid: EvenGrid, values: [Fraction], edit rng: random.Rng) {
+  results = Sequence.round_all(grid, values, edit rng)
+  check_near(Fraction.sum(results), Fraction.sum(values), grid.step)
+}
+
+fn check_near(total: Fraction, truth: Fraction, limit: Fraction) {
+  error = total.sub(truth)
+  if error.abs().compare(limit) >= 0 { fail Missed { error } }
+}
+
+fn timed<E>(name: Str, work: fn() fails E) fails E {
+  start = Clock.monotonic()
+  work()
+  Console.print("{name}: {Clock.monotonic() - start}")
+}
