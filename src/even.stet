@@ -77,7 +77,7 @@ spec fn is_at(point: Ratio, position: Ratio, origin: Ratio, step: Ratio) -> Bool
   point.equals(origin.plus(position.times(step)))
 }
 
-internal spec fn is_on_step(point: Ratio, origin: Ratio, step: Ratio) -> Bool {
+pub spec fn is_on_step(point: Ratio, origin: Ratio, step: Ratio) -> Bool {
   any n: Whole { is_at(point, whole(n.value), origin, step) }
 }
 

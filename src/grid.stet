@@ -33,8 +33,10 @@ pub fn Grid.round<B: BitSource>(self, value: Fraction, edit bits: B) -> Fraction
   claim if succeeds { @rounds_to(value.exact(), result.exact()) }
   claim if succeeds and @has(value.exact()) { result.exact().equals(value.exact()) }
 
+  neighbors = @neighbors(value)
+  proof @neighbors_are_roundings(value.exact(), neighbors)
   var threshold = Threshold()
-  @neighbors(value).choose(edit threshold, edit bits)
+  neighbors.choose(edit threshold, edit bits)
 }
 
 // Whether `rounded` is on the grid, and `value` gets there without passing or leaving a grid value.
@@ -54,6 +56,22 @@ internal proof fn Grid.neighbors_are_roundings(self, value: Ratio, neighbors: Ne
   }
 
   claim @rounds_to(value, neighbors.below.exact()) and @rounds_to(value, neighbors.above.exact())
+  claim if @has(value) {
+    neighbors.below.exact().equals(value) and neighbors.above.exact().equals(value)
+  }
+
+  prove every point: Ratio {
+    if @has(point) {
+      (if point.is_at_most(value) {
+        point.is_at_most(neighbors.below.exact()) and point.is_at_most(neighbors.above.exact())
+      })
+        and if value.is_at_most(point) {
+          neighbors.above.exact().is_at_most(point) and neighbors.below.exact().is_at_most(point)
+        }
+    }
+  } by {
+    neighbors.are_nearest(value, point)
+  }
 }
 
 // The two results that a value can have. For a value on the grid, both are the value itself.

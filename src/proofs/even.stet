@@ -116,3 +116,48 @@ internal proof fn coarse_steps_are_fine_steps(
     multiple_is_on_step(point, n.value * count, fine)
   }
 }
+
+pub proof fn steps_add_up(values: [Fraction], step: Ratio) {
+  require every value in values { is_on_step(value.exact(), whole(0), step) }
+  claim is_on_step(fraction.exact_sum(values), whole(0), step)
+
+  if values.size == 0 {
+    multiple_is_on_step(whole(0), 0, step)
+  } else {
+    steps_add_up(values[..values.size - 1], step)
+    two_steps_add_up(
+      fraction.exact_sum(values[..values.size - 1]),
+      values[values.size - 1].exact(),
+      step,
+    )
+  }
+}
+
+proof fn two_steps_add_up(first: Ratio, second: Ratio, step: Ratio) {
+  require is_on_step(first, whole(0), step), is_on_step(second, whole(0), step)
+  claim is_on_step(first.plus(second), whole(0), step)
+
+  prove every m: Whole {
+    every n: Whole {
+      if is_at(first, whole(m.value), whole(0), step)
+          and is_at(second, whole(n.value), whole(0), step) {
+        is_on_step(first.plus(second), whole(0), step)
+      }
+    }
+  } by {
+    multiple_is_on_step(first.plus(second), m.value + n.value, step)
+  }
+}
+
+pub proof fn near_steps_are_equal(first: Ratio, second: Ratio, step: Ratio) {
+  require is_on_step(first, whole(0), step), is_on_step(second, whole(0), step)
+  require whole(0).is_below(step), first.is_near(second, step)
+  claim first.equals(second)
+
+  prove every n: Whole {
+    if is_at(second, whole(n.value), whole(0), step) { first.equals(second) }
+  } by {
+    nothing_is_between_steps(n.value, second, second.plus(step), whole(0), step)
+    nothing_is_between_steps(n.value - 1, second.minus(step), second, whole(0), step)
+  }
+}

@@ -52,7 +52,7 @@ proof fn power_is_on_lower_steps(radix: Int, low: Int, high: Int) {
   even.multiple_is_on_step(power(radix, high), big.power(radix, high - low), power(radix, low))
 }
 
-proof fn FloatGrid.has_zero(self, zero: Ratio) {
+pub proof fn FloatGrid.has_zero(self, zero: Ratio) {
   require zero.top == 0
   claim @has(zero) and @covers(zero)
 
