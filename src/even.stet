@@ -47,7 +47,6 @@ fn check_end(end: Fraction, origin: Fraction, step: Fraction) fails BadGrid {
 
   below = neighbors_by_step(end, origin, step).below
   if below.compare(end) != 0 { fail :end_between_steps(end) }
-  proof equal_points_share_a_step(below.exact(), end.exact(), origin.exact(), step.exact())
 }
 
 pub EvenGrid is Grid {

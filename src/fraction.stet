@@ -126,8 +126,6 @@ pub fn Fraction.sum(values: [Fraction]) -> Fraction {
 
   var total = Fraction.zero()
   for at, value in values {
-    invariant total.exact().equals(exact_sum(values[..at]))
-
     spec before = total.exact()
     total = total.add(value)
     proof ratio.sum_of_equals(

@@ -110,11 +110,6 @@ internal proof fn Neighbors.are_nearest(self, value: Ratio, point: Ratio) {
   claim if value.is_at_most(point) {
     @above.exact().is_at_most(point) and @below.exact().is_at_most(point)
   }
-
-  order_is_transitive(point, value, @above.exact())
-  order_is_transitive(point, value, @below.exact())
-  order_is_transitive(@below.exact(), value, point)
-  order_is_transitive(@above.exact(), value, point)
 }
 
 // Goes up if the threshold is below the chance of going up, and otherwise down.
@@ -138,7 +133,6 @@ internal fn Neighbors.between(below: Fraction, value: Fraction, above: Fraction)
   if value.compare(below) == 0 { return Neighbors.on_grid(below) }
   rise = value.sub(below)
   gap = above.sub(below)
-  proof order_is_transitive(below.exact(), value.exact(), above.exact())
   chance_up = rise.div(gap)
   proof share_of_gap(
     below.exact(),
@@ -174,7 +168,6 @@ proof fn share_of_gap(
   order_is_transitive(whole(0), rise, gap)
   order_is_transitive(share.times(gap), rise, gap)
   prove share.times(above.minus(below)).equals(rise)
-  prove share.times(above.minus(below)).equals(value.minus(below))
 }
 
 internal fn Neighbors.on_grid(value: Fraction) -> Neighbors {

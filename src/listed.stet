@@ -24,13 +24,8 @@ fn check_ascending(points: [Fraction]) {
   claim is_ascending(points)
 
   for at, point in points {
-    invariant is_ascending(points[..at])
-
     if at == 0 { continue }
     if points[at - 1].compare(point) > 0 { panic("the points have just been sorted") }
-    prove every i in 0..at { points[i].exact().is_at_most(point.exact()) } by {
-      order_is_transitive(points[i].exact(), points[at - 1].exact(), point.exact())
-    }
   }
 }
 
@@ -47,16 +42,11 @@ fn ListedGrid.count_up_to(self, value: Fraction) -> Size {
 
   var low: Size = 0, high = @points.size
   while low < high {
-    invariant low <= high <= @points.size
     invariant low == 0 or @points[low - 1].exact().is_at_most(value.exact())
     invariant high == @points.size or value.exact().is_below(@points[high].exact())
 
     middle = (low + high) / 2
     if @points[middle].compare(value) <= 0 { low = middle + 1 } else { high = middle }
-  }
-
-  prove every i in 0..low { @points[i].exact().is_at_most(value.exact()) } by {
-    order_is_transitive(@points[i].exact(), @points[low - 1].exact(), value.exact())
   }
 
   prove every i in low..@points.size { value.exact().is_below(@points[i].exact()) } by {

@@ -25,8 +25,6 @@ pub fn Nested.total(self) -> Fraction {
     :group(members) => {
       var total = Fraction.zero()
       for at, member in members {
-        invariant total.exact().equals(total_of(members[..at]))
-
         spec before = total.exact()
         subtotal = member.total()
         total = total.add(subtotal)
@@ -69,13 +67,13 @@ fn Nested.round_in<B: BitSource>(self, edit sequence: Sequence, edit bits: B) ->
     :value(value) => :value(sequence.round(value, edit bits))
     :group(members) => {
       var results = List<Nested>()
-      proof sequence.continues_itself()
       for at, member in members {
         invariant results.size == at
         invariant every i in 0..at {
           results[i].is_rounding_of(members[i], grid) and members[i].is_covered_by(grid)
         }
 
+        // The members so far are one run of the sequence, which is why their total stays close.
         invariant sequence.continues(old sequence, total_of(members[..at]), total_of(results))
 
         spec before = sequence

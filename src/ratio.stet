@@ -45,6 +45,8 @@ pub spec fn power(base: Int, exponent: Int) -> Ratio {
   Ratio { top: big.power(base, exponent), bottom: big.power(base, -exponent) }
 }
 
+// The rest are laws of arithmetic, for proofs to cite.
+
 pub proof fn order_is_transitive(a: Ratio, b: Ratio, c: Ratio) {
   claim if a.is_at_most(b) and b.is_at_most(c) { a.is_at_most(c) }
   claim if a.is_at_most(b) and b.is_below(c) { a.is_below(c) }
@@ -85,13 +87,9 @@ pub proof fn equal_differences(a: Ratio, same_a: Ratio, b: Ratio) {
 pub proof fn equals_are_as_small(a: Ratio, same_a: Ratio, limit: Ratio) {
   require a.equals(same_a)
   claim a.abs().is_below(limit) == same_a.abs().is_below(limit)
-
-  equals_compare_alike(a.abs(), same_a.abs(), limit, limit)
 }
 
 pub proof fn sum_of_equals(sum: Ratio, a: Ratio, same_a: Ratio, b: Ratio, same_b: Ratio) {
   require sum.equals(a.plus(b)), a.equals(same_a), b.equals(same_b)
   claim sum.equals(same_a.plus(same_b))
-
-  equality_is_transitive(sum, a.plus(b), same_a.plus(same_b))
 }

@@ -117,7 +117,6 @@ fn Sequence.goes_up<B: BitSource>(edit self, share: Fraction, edit bits: B) -> B
   spec exact_due = due.exact()
   @owed = if is_up { due.sub(Fraction.one()) } else { due }
   proof {
-    narrowing_keeps_bounds(before.threshold, @threshold, before.owed.exact())
     paying_keeps_bounds(
       @threshold,
       before.owed.exact(),

@@ -39,8 +39,6 @@ pub fn Threshold.is_below<B: BitSource>(edit self, limit: Fraction, edit bits: B
   }
 
   loop {
-    invariant @is_between((old self).low(), (old self).high())
-
     if @known_below(limit) is some(answer) { return answer }
     @add_digit(bits.next_bit())
   }

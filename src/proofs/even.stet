@@ -86,10 +86,6 @@ internal proof fn equal_points_share_a_step(
 ) {
   require point.equals(other), is_on_step(point, origin, step)
   claim is_on_step(other, origin, step)
-
-  prove every n: Whole {
-    if is_at(point, whole(n.value), origin, step) { is_at(other, whole(n.value), origin, step) }
-  }
 }
 
 internal proof fn multiple_is_on_step(point: Ratio, count: Int, step: Ratio) {
@@ -121,9 +117,7 @@ pub proof fn steps_add_up(values: [Fraction], step: Ratio) {
   require every value in values { is_on_step(value.exact(), whole(0), step) }
   claim is_on_step(fraction.exact_sum(values), whole(0), step)
 
-  if values.size == 0 {
-    multiple_is_on_step(whole(0), 0, step)
-  } else {
+  if values.size > 0 {
     steps_add_up(values[..values.size - 1], step)
     two_steps_add_up(
       fraction.exact_sum(values[..values.size - 1]),

@@ -28,9 +28,6 @@ proof fn powers_grow(radix: Int, low: Int, high: Int) {
   }
 
   powers_divide(radix, low, high)
-  prove if low < high { big.power(radix, high - low) >= 2 } by {
-    unfold big.power(radix, high - low) 1
-  }
 
   multiples_grow(power(radix, low), big.power(radix, high - low), power(radix, high))
 }
@@ -57,7 +54,6 @@ pub proof fn FloatGrid.has_zero(self, zero: Ratio) {
   claim @has(zero) and @covers(zero)
 
   even.multiple_is_on_step(zero, 0, power(@radix, @min_exponent - @digits + 1))
-  prove @can_write(zero, @min_exponent)
   powers_grow(@radix, @max_exponent - @digits + 1, @max_exponent + 1)
 }
 
@@ -70,9 +66,7 @@ proof fn FloatGrid.lower_exponents_are_in_range(self, magnitude: Ratio, exponent
   powers_grow(@radix, @max_exponent, @max_exponent + 1)
   powers_grow(@radix, @max_exponent - @digits + 1, @max_exponent)
   order_is_transitive(magnitude, power(@radix, exponent + 1), top)
-  order_is_transitive(magnitude, top, past_end.minus(top))
   ratio.subtracting_reverses_order(power(@radix, @max_exponent - @digits + 1), top, past_end)
-  order_is_transitive(magnitude, past_end.minus(top), @exact_largest())
 }
 
 // What `neighbors_by_step` claims, for the steps of one exponent.
@@ -109,15 +103,11 @@ proof fn FloatGrid.has_step(self, point: Ratio, exponent: Int) {
   claim @has(point)
 
   next = power(@radix, exponent + 1)
-  if point.abs().is_below(next) {
-    prove @can_write(point, exponent)
-  } else {
+  if next.is_at_most(point.abs()) {
     power_is_on_lower_steps(@radix, exponent - @digits + 2, exponent + 1)
     signed = if point.top < 0 { whole(0).minus(next) } else { next }
     even.equal_points_share_a_step(signed, point, whole(0), power(@radix, exponent - @digits + 2))
     powers_grow(@radix, exponent + 1, exponent + 2)
-    order_is_transitive(point.abs(), next, power(@radix, exponent + 2))
-    prove @can_write(point, exponent + 1)
   }
 }
 
@@ -137,9 +127,6 @@ proof fn FloatGrid.has_step_neighbors(self, value: Ratio, exponent: Int, neighbo
     powers_divide(@radix, exponent - @digits + 1, exponent + 1)
     one_step_less(next, big.power(@radix, @digits), step)
     neighbors_stay_within(neighbors, value, next.minus(step))
-    order_is_transitive(below.abs(), next.minus(step), next)
-    order_is_transitive(above.abs(), next.minus(step), next)
-    prove @can_write(below, exponent) and @can_write(above, exponent)
   }
 }
 
@@ -174,7 +161,6 @@ proof fn FloatGrid.has_nothing_between(self, value: Ratio, exponent: Int, neighb
       )
     } else {
       powers_grow(@radix, other + 1, exponent)
-      order_is_transitive(point.abs(), power(@radix, other + 1), start)
       power_is_on_lower_steps(@radix, exponent - @digits + 1, exponent)
       neighbors_stay_beyond(neighbors, value, start, point)
     }

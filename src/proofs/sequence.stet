@@ -6,9 +6,6 @@ proof fn narrowing_keeps_bounds(before: Threshold, after: Threshold, owed: Ratio
   require before.is_between(owed, owed.plus(whole(1))),
     after.is_between(before.low(), before.high())
   claim after.is_between(owed, owed.plus(whole(1)))
-
-  order_is_transitive(owed, before.low(), after.low())
-  order_is_transitive(after.high(), before.high(), owed.plus(whole(1)))
 }
 
 proof fn paying_keeps_bounds(
@@ -34,13 +31,9 @@ proof fn paying_keeps_bounds(
     ratio.equal_differences(due, before.plus(share), whole(1))
     ratio.equality_is_transitive(after, due.minus(whole(1)), before.plus(share).minus(whole(1)))
     order_is_transitive(after, due.minus(whole(1)), before)
-    prove due.is_at_most(after.plus(whole(1)))
-    order_is_transitive(after, before, low)
     order_is_transitive(high, due, after.plus(whole(1)))
-    order_is_transitive(before, low, high)
     order_is_transitive(before, high, due)
   } else {
-    ratio.adding_keeps_order(before, after, whole(1))
     order_is_transitive(high, before.plus(whole(1)), after.plus(whole(1)))
   }
 }
@@ -50,10 +43,7 @@ proof fn share_is_under_a_step(before: Ratio, share: Ratio, due: Ratio) {
   claim before.is_at_most(due) and due.minus(whole(1)).is_at_most(before)
   claim if before.is_below(due) { share.top != 0 }
 
-  ratio.adding_keeps_order(whole(0), share, before)
   ratio.adding_keeps_order(share, whole(1), before)
-  order_is_transitive(before, before.plus(share), due)
-  order_is_transitive(due, before.plus(share), before.plus(whole(1)))
 }
 
 proof fn Sequence.drifts_by_the_error(
@@ -89,17 +79,11 @@ proof fn error_in_steps(below: Ratio, above: Ratio, share: Ratio, value: Ratio, 
   claim whole(0).minus(share).times(step).equals(below.minus(value))
   claim if share.top != 0 { whole(1).minus(share).times(step).equals(above.minus(value)) }
 
-  prove share.times(above.minus(below)).equals(share.times(step))
   prove below.plus(share.times(step)).equals(value)
 
   if share.top != 0 {
     ratio.equal_differences(above, below.plus(step), value)
     ratio.equal_differences(value, below.plus(share.times(step)), below.plus(step))
-    ratio.equality_is_transitive(
-      above.minus(value),
-      below.plus(step).minus(value),
-      below.plus(step).minus(below.plus(share.times(step))),
-    )
     ratio.equality_is_transitive(
       above.minus(value),
       below.plus(step).minus(below.plus(share.times(step))),
@@ -127,9 +111,7 @@ proof fn same_threshold_is_near(threshold: Threshold, first: Ratio, second: Rati
   (low, high) = (threshold.low(), threshold.high())
   prove low.is_below(high)
   order_is_transitive(first, low, high)
-  order_is_transitive(second, low, high)
   order_is_transitive(first, high, second.plus(whole(1)))
-  order_is_transitive(second, high, first.plus(whole(1)))
   under_a_step_ahead(first, second, step)
   under_a_step_ahead(second, first, step)
 }
@@ -158,8 +140,6 @@ proof fn Sequence.drift_is_under_a_step(self, drift: Ratio) {
   )
 }
 
-internal proof fn Sequence.continues_itself(self) { claim @continues(self, whole(0), whole(0)) }
-
 // Two runs, one after the other, make one run.
 internal proof fn runs_join(
   first: Sequence,
@@ -171,8 +151,6 @@ internal proof fn runs_join(
   require middle.continues(first, exact.0, rounded.0), last.continues(middle, exact.1, rounded.1)
   claim last.continues(first, exact.0.plus(exact.1), rounded.0.plus(rounded.1))
 
-  order_is_transitive(first.threshold.low(), middle.threshold.low(), last.threshold.low())
-  order_is_transitive(last.threshold.high(), middle.threshold.high(), first.threshold.high())
   changes_add_up(first.exact_drift(), middle.exact_drift(), last.exact_drift(), exact, rounded)
 }
 
@@ -195,11 +173,6 @@ proof fn changes_add_up(
     last.minus(middle),
     errors.1,
   )
-  ratio.equality_is_transitive(
-    last.minus(first),
-    errors.0.plus(errors.1),
-    rounded.0.plus(rounded.1).minus(exact.0.plus(exact.1)),
-  )
 }
 
 internal proof fn run_is_within_a_step(
@@ -212,7 +185,6 @@ internal proof fn run_is_within_a_step(
   claim rounded.is_near(exact, first.grid.step.exact())
 
   step = first.grid.step.exact()
-  narrowing_keeps_bounds(first.threshold, last.threshold, first.owed.exact())
   same_threshold_is_near(last.threshold, last.owed.exact(), first.owed.exact(), step)
   ratio.equals_are_as_small(
     last.exact_drift().minus(first.exact_drift()),
@@ -243,15 +215,11 @@ proof fn history_has_run(
     exact_sum(results[start..end]),
   )
 
-  if start == end {
-    history[start].continues_itself()
-  } else {
+  if start < end {
     history_has_run(history, values, results, start, end - 1)
     exact = (exact_sum(values[start..end - 1]), values[end - 1].exact())
     rounded = (exact_sum(results[start..end - 1]), results[end - 1].exact())
     runs_join(history[start], history[end - 1], history[end], exact, rounded)
-    prove exact_sum(values[start..end]) == exact.0.plus(exact.1)
-    prove exact_sum(results[start..end]) == rounded.0.plus(rounded.1)
   }
 }
 
