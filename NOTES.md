@@ -14,3 +14,12 @@
 4. Along a sequence, the running total is always less than one step from the true one.
 5. In nested groups, every subtotal and the grand total is less than one step from the true one.
 6. A value beyond the grid is reported as out of range, and never clamped. No other value is.
+
+## Other rules
+- An even grid's ends have to be on its steps. Others are refused, and not moved inward.
+- A float grid has one zero and no infinities, so anything past its largest value is out of range,
+  however slightly. Its radix, digits and exponents are 32-bit numbers.
+- A listed grid may repeat a value, and may have just one. It can't be empty.
+- A list or a tree fails at its first value that's out of range, and the bits drawn so far stay used.
+- A denominator or a divisor of 0 is the caller's mistake, and panics. `Fraction.parse` returns none
+  for one, and for spaces and exponents such as "1e3".

@@ -1,2 +1,93 @@
 # dither
-Rounds exact values up or down at random to a grid, with no drift on average.
+Rounds exact values up or down at random to a grid, with no drift on average. 2.3 becomes 3 three
+times in ten, and otherwise 2, so tiny updates don't vanish and small errors don't pile up. On an
+evenly spaced grid, it can also keep running totals and subtotals less than one step from the truth.
+
+Add it to a Stet program with `stet add PATH/TO/THIS/FOLDER local/dither`, and then:
+
+```stet
+import local/dither { EvenGrid, Fraction, Grid, Nested, Sequence }
+import random
+
+fn main() {
+  var rng = random.new(Random.bytes(8).load_le64(0))
+  cents = EvenGrid(Fraction(1, 100))
+  third = Fraction(10, 3)
+
+  // 3.34 a third of the time, and otherwise 3.33.
+  price = cents.round(third, edit rng)
+  Console.print(price.to_decimal(2) else panic("it's a whole number of cents"))
+
+  // Each share has those same odds, but together they always make 10.
+  shares = Sequence.round_all(cents, [third, third, third], edit rng)
+  Console.print("{Fraction.sum(shares)}")
+
+  // Each team's subtotal is within a cent, and the whole is always 20.
+  teams: Nested = :group([2, 4].map(size => Nested.group_of(List.filled(size, third))))
+  Console.print("{teams.round(cents, edit rng).total()}")
+}
+```
+
+demo/main.stet is a longer tour.
+
+## Grids
+| Grid | Its values |
+|-|-|
+| `EvenGrid(step, origin, lowest, highest)` | `origin + n * step`. Only `step` is needed: the origin is 0, and there are no ends, unless you give them. |
+| `FloatGrid(radix, digits, min_exponent, max_exponent)` | `±d.dd…d × radix^exponent`, with zero and subnormals. `FloatGrid.binary16()`, `bfloat16()`, `binary32()` and `binary64()` are ready made. |
+| `ListedGrid(values)` | The values that you list, in any order. |
+
+A grid that makes no sense fails with `BadGrid`.
+
+## Rounding
+| Call | What it does |
+|-|-|
+| `grid.round(value, edit bits)` | Rounds one value. Import `Grid` to call this or the next. |
+| `grid.neighbors(value)` | Returns `below`, `above` and the exact `chance_up`, with nothing random. |
+| `Sequence(grid)`, then `sequence.round(value, edit bits)` | Rounds values as they arrive. `sequence.drift()` is the running total's error. |
+| `Sequence.round_all(grid, values, edit bits)` | Rounds a list, keeping the total of every run of consecutive values close. |
+| `nested.round(grid, edit bits)` | Rounds a tree of `:value(x)` and `:group(members)`, keeping each `total()` close. |
+
+The last three take an `EvenGrid`. A value beyond the grid fails with `OutOfRange`, which is
+`:too_low(value)` or `:too_high(value)`.
+
+Coordinated results share one random number, so they aren't independent: a row of halves alternates
+up and down. Each is unbiased as long as its value wasn't chosen by looking at earlier results. The
+totals stay close either way.
+
+## Fractions and bits
+A `Fraction` is exact, and of any size. Make one with `Fraction(1, 3)`, `Fraction.parse("0.125")`,
+`from_float` or `from_integers`. It has `add`, `sub`, `mul`, `div`, `compare`, `to_decimal` and
+`to_float`.
+
+`bits` is a `random.Rng`, a `ByteBits(bytes)` or your own `BitSource`, which has the one method
+`next_bit`. Bits are drawn only until the result is settled, which takes two at most on average, so
+even odds of 1/3 are exact. It follows that:
+- A `ByteBits` can fail with `OutOfBits`. Run the work again with the same bytes followed by more,
+  since a retry with new ones would be biased. A `Sequence` remembers its bits, so its `round` just
+  needs the same value and the further bytes.
+- A source that isn't random could go on forever, by spelling out the odds themselves: 0101… for 1/3.
+
+A value takes a microsecond or two, and longer on a very long list. Groups are walked by recursion,
+which has handled 100,000 levels, and panics if it runs out of stack.
+
+## What's proved
+For every grid, value and string of bits, of each call that returns:
+- A value on the grid never changes, and any other becomes the grid value just below or just above.
+- The odds that `neighbors` reports average out to exactly the value.
+- A sequence's running total is less than a step from the true one. In a list, so is the total of
+  every run, and in nested groups, so is every subtotal and the grand total.
+- A call fails with `OutOfRange` only for a value beyond the grid, and never succeeds for one.
+- On a grid through 0, a list whose total is a whole number of steps keeps exactly that total.
+  Rounding to a float never flips a sign.
+- Adding, subtracting, multiplying, dividing and comparing fractions is exact.
+
+Two facts that those proofs use are checked on every call: that a common divisor divides, and that a
+listed grid's values have been sorted.
+
+## What's only tested
+- **That results come up with those odds,** alone, in sequences and in groups. The tests try every
+  string of up to 40 bits, and add up each result's chance exactly. That your bits are fair is assumed.
+- That the four ready-made formats match the standard ones, and which value and side `OutOfRange` names.
+- That fractions are in lowest terms, which `==` relies on, and their conversions to and from text
+  and floats.
