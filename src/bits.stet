@@ -9,7 +9,20 @@ pub trait BitSource {
 }
 
 pub random.Rng is BitSource {
-  fn next_bit(edit self) -> Bool { @next() >> 63 == 1 }
+  fn next_bit(edit self) -> Bool {
+    // Exactly half of the generator's numbers give a 1, and each number is used once.
+    claim result == (drawn_from(old self).0 >= 1 << 63)
+    claim identical(self, drawn_from(old self).1)
+
+    @next() >> 63 == 1
+  }
+}
+
+// Returns a generator's next number, and its state after that. A claim can't call `next` itself.
+fn drawn_from(rng: random.Rng) -> (u64, random.Rng) {
+  var after = copy rng
+  number = after.next()
+  (number, after)
 }
 
 // The bits of some bytes, starting with the first byte's highest. They make a rounding that anyone
