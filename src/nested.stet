@@ -13,8 +13,14 @@ import ./sequence { Sequence, run_is_within_a_step, runs_join }
 // A value, or a group of values and smaller groups.
 pub type Nested = value(Fraction) | group(List<Nested>)
 
-// Returns a group that has just these values.
-pub fn Nested.group_of(values: [Fraction]) -> Nested { :group(values.map(value => :value(value))) }
+// Returns a group that has just these values, in order.
+pub fn Nested.group_of(values: [Fraction]) -> Nested {
+  claim result is :group(members)
+    and members.size == values.size
+    and every at, value in values { members[at] is :value(member) and member == value }
+
+  :group(values.map(value => :value(value)))
+}
 
 // Returns the sum of the values at every depth.
 pub fn Nested.total(self) -> Fraction {

@@ -33,6 +33,20 @@ fn expect_totals_near(rounded: Nested, original: Nested, step: Fraction) {
   }
 }
 
+test "a group of values has each of them, in order" {
+  (first, second) = (Fraction(3), Fraction(-1, 2))
+  expect Nested.group_of([first, second, second])
+    == :group([:value(first), :value(second), :value(second)])
+  expect Nested.group_of([]) == :group([])
+}
+
+test "a tree is rounded as the list of its values is" (shape: Shape, seed: Int) {
+  grid = EvenGrid(Fraction(3, 7), Fraction(1, 5))
+  var rng = random.new(seed), same_rng = random.new(seed)
+  listed = Sequence.round_all(grid, leaves(build(shape)), edit same_rng)
+  expect leaves(build(shape).round(grid, edit rng)) == listed
+}
+
 test "whatever the bits, every subtotal is within a step and every value keeps its odds" (
   shape: SmallShape,
 ) {
