@@ -1,4 +1,4 @@
-import ./odds { expect_rounds_among }
+import ./odds { expect_rounds_among, long_odds }
 
 test "a negative value's lower neighbor is the one further from zero" {
   neighbors = EvenGrid(Fraction(1, 10)).neighbors(Fraction(-1, 3))
@@ -48,4 +48,10 @@ test "a grid that makes no sense is refused" {
   expect EvenGrid(Fraction(2), lowest: Fraction(1)) fails :end_between_steps(_)
   expect EvenGrid(Fraction(2), Fraction(1), highest: Fraction(4)) fails :end_between_steps(_)
   expect EvenGrid(Fraction(2), lowest: Fraction(4), highest: Fraction(2)) fails :no_values
+}
+
+test "odds that don't fit a machine's numbers are kept exactly" {
+  (low, step) = (Fraction(each(-1, 1), 3), Fraction(2, 3))
+  value = low.add(step.mul(each(long_odds())))
+  expect_rounds_among(EvenGrid(step, low), [low, low.add(step)], value)
 }

@@ -92,3 +92,15 @@ test "a format that makes no sense is refused" {
   expect FloatGrid(2, 0, 0, 0) fails :no_values
   expect FloatGrid(2, 3, 1, 0) fails :no_values
 }
+
+test "a tiny update to a float keeps its odds" {
+  (grid, digits) = each((FloatGrid.bfloat16(), 8), (FloatGrid.binary64(), 53))
+  points = [1.0 - (1.0).ldexp(-digits), 1.0, 1.0 + (1.0).ldexp(1 - digits)].map(exact)
+  update = each(exact(1e-30), exact(-1e-30), Fraction.power(10, -60))
+  expect_rounds_among(grid, points, Fraction(1).add(update))
+}
+
+test "a value far below the smallest float keeps its odds" {
+  points = [-1, 0, 1].map(sign => Fraction(sign).mul(Fraction.power(2, -24)))
+  expect_rounds_among(FloatGrid.binary16(), points, exact(each(1e-100, -1e-100)))
+}

@@ -20,3 +20,9 @@ test "any list rounds as a plain search says" (sevenths: List<i8>, twentyfirsts:
 }
 
 expect ListedGrid([]) fails :no_values
+
+test "a value between two points that are very far apart keeps its odds" {
+  points = [Fraction(0), Fraction.power(10, 30)]
+  value = each(Fraction(1), Fraction.power(7, 35), points[1].sub(Fraction(1)))
+  expect_rounds_among(ListedGrid(points), points, value)
+}

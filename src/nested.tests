@@ -1,10 +1,10 @@
 import random
-import ./odds { Bracket, expect_unbiased, outcomes }
+import ./odds { expect_unbiased_wholes, long_odds }
 
 // A generated tree, whose values are counted in twelfths.
 type Shape = leaf(i8) | branch(List<Shape>)
 
-// Each value adds about 40 strings of bits to try, so the trees that try them all are kept small.
+// Each value adds dozens of strings of bits to try, so the trees that try them all are kept small.
 type SmallShape = Shape where leaves(build(it)).size <= 10
 
 fn build(shape: Shape) -> Nested {
@@ -52,17 +52,11 @@ test "whatever the bits, every subtotal is within a step and every value keeps i
 ) {
   original = build(shape)
   grid = EvenGrid(Fraction(1))
-  brackets = leaves(original).map(value => Bracket {
-    below: Fraction.from_integer(value.floor()),
-    value,
-    above: Fraction.from_integer(value.neg().floor().neg()),
-  })
-
-  expect_unbiased(brackets, outcomes((edit bits) => {
+  expect_unbiased_wholes(leaves(original), (edit bits) => {
     rounded = original.round(grid, edit bits)
     expect_totals_near(rounded, original, grid.step)
     leaves(rounded)
-  }))
+  })
 }
 
 test "subtotals that are whole stay exact, at every level" (seed: Int) {
@@ -92,4 +86,11 @@ test "subtotals are within a step in larger trees too" (shape: Shape, seed: Int)
   grid = EvenGrid(Fraction(3, 7), Fraction(1, 5))
   var rng = random.new(seed)
   expect_totals_near(build(shape).round(grid, edit rng), build(shape), grid.step)
+}
+
+test "odds that don't fit a machine's numbers are kept exactly" {
+  grid = EvenGrid(Fraction(1))
+  odds = each(long_odds())
+  original: Nested = :group([:value(odds), Nested.group_of([Fraction(-1, 3), odds.neg()])])
+  expect_unbiased_wholes(leaves(original), (edit bits) => leaves(original.round(grid, edit bits)))
 }

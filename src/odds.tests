@@ -4,8 +4,27 @@ import ./bits { BitSource, OutOfBits }
 import ./fraction { Fraction }
 import ./grid { Grid, OutOfRange }
 
-// Some odds, such as 1/3, leave a string of any length unsettled. The search stops at this length.
-const max_bits = 40
+// Some odds, such as 1/3, leave a string of any length unsettled, so a search has to stop. It goes
+// this far past the bits that the odds take to write, which sets apart even the tiniest from 0.
+const spare_bits = 40
+
+pub fn depth_for(odds: [Fraction]) -> Int {
+  spare_bits + odds.sum(chance => chance.denominator.magnitude.bit_length())
+}
+
+// Odds that are tiny, middling or nearly certain, with denominators on each side of the sizes that
+// a machine's numbers hold.
+pub fn long_odds() -> List<Fraction> {
+  var odds = List<Fraction>()
+  for bits in [32, 53, 63, 64, 128] {
+    for nudge in [-1, 0, 1] {
+      tiny = Fraction(1).div(Fraction.power(2, bits).add(Fraction(nudge)))
+      odds.extend([tiny, Fraction(1, 2).add(tiny), Fraction(1).sub(tiny)])
+    }
+  }
+
+  odds
+}
 
 pub data FixedBits { bits: List<Bool>, used: Size = 0 }
 
@@ -22,6 +41,7 @@ pub data Outcome { values: List<Fraction>, chance: Fraction }
 
 pub fn outcomes(
   round: fn(edit FixedBits) -> List<Fraction> fails OutOfRange | OutOfBits,
+  max_bits: Int = spare_bits,
 ) -> List<Outcome> {
   var found = List<Outcome>(), pending: List<List<Bool>> = [[]]
   while pending.pop() is some(prefix) {
@@ -41,10 +61,10 @@ pub fn outcomes(
 pub data Bracket { below: Fraction, value: Fraction, above: Fraction }
 
 // Expects each value to become one of its neighbors, with the odds that average out to it.
-pub fn expect_unbiased(brackets: [Bracket], found: [Outcome]) {
+pub fn expect_unbiased(brackets: [Bracket], found: [Outcome], max_bits: Int = spare_bits) {
   expect found.all(outcome => outcome.values.size == brackets.size)
   unsettled = Fraction(1).sub(chance_that(found, _ => true))
-  expect unsettled.compare(Fraction(brackets.size, 1 << max_bits)) <= 0
+  expect unsettled.compare(Fraction(brackets.size).mul(Fraction.power(2, -max_bits))) <= 0
 
   for at, bracket in brackets {
     Bracket { below, value, above } = bracket
@@ -84,8 +104,24 @@ pub fn expect_rounds_among(grid: any Grid, points: [Fraction], value: Fraction) 
       expect grid.round(value, edit no_bits) fails OutOfRange.too_high(refused) and refused == value
     (some(low), some(high)) => {
       if low == high { expect grid.round(value, edit no_bits) == value }
-      found = outcomes((edit bits) => [grid.round(value, edit bits)])
-      expect_unbiased([Bracket { below: low, value, above: high }], found)
+      depth = depth_for(if low == high { [] } else { [value.sub(low).div(high.sub(low))] })
+      found = outcomes((edit bits) => [grid.round(value, edit bits)], depth)
+      expect_unbiased([Bracket { below: low, value, above: high }], found, depth)
     }
   }
+}
+
+// Expects each value to become a whole number with its exact odds, however long those are.
+pub fn expect_unbiased_wholes(
+  values: [Fraction],
+  round: fn(edit FixedBits) -> List<Fraction> fails OutOfRange | OutOfBits,
+) {
+  brackets = values.map(value => Bracket {
+    below: Fraction.from_integer(value.floor()),
+    value,
+    above: Fraction.from_integer(value.neg().floor().neg()),
+  })
+
+  depth = depth_for(values)
+  expect_unbiased(brackets, outcomes(round, depth), depth)
 }

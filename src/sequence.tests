@@ -1,6 +1,6 @@
 import random
 import ./bits { ByteBits, OutOfBits }
-import ./odds { Bracket, expect_unbiased, outcomes }
+import ./odds { Bracket, expect_unbiased, expect_unbiased_wholes, long_odds, outcomes }
 
 test "tiny updates add up, where rounding to the nearest step would lose them all" (seed: Int) {
   var sequence = Sequence(EvenGrid(Fraction(1))), rng = random.new(seed), total = Fraction(0)
@@ -87,4 +87,15 @@ test "a list is refused for its first value that's out of range" {
   expect Sequence.round_all(grid, values, edit rng) fails OutOfRange.too_low(value)
     and value == values[1]
   expect Sequence.round_all(grid, [], edit rng) == []
+}
+
+test "odds that don't fit a machine's numbers are kept exactly, and so are those after them" {
+  grid = EvenGrid(Fraction(1))
+  odds = each(long_odds())
+  values = [odds, Fraction(-1, 3), odds.neg()]
+  expect_unbiased_wholes(values, (edit bits) => Sequence.round_all(grid, values, edit bits))
+  expect_unbiased_wholes(values, (edit bits) => {
+    var sequence = Sequence(grid)
+    values.map(value => sequence.round(value, edit bits))
+  })
 }
