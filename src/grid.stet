@@ -1,6 +1,6 @@
 // What every kind of grid has in common: finding a value's neighbors, and choosing between them.
 
-import ./bits { BitSource }
+import ./bits { BitSource, is_spelled_by }
 import ./fraction { Fraction }
 import ./ratio { Ratio, order_is_transitive, whole }
 import ./threshold { Threshold }
@@ -32,6 +32,13 @@ pub fn Grid.round<B: BitSource>(self, value: Fraction, edit bits: B) -> Fraction
   claim (fails OutOfRange) == not @covers(value.exact())
   claim if succeeds { @rounds_to(value.exact(), result.exact()) }
   claim if succeeds and @has(value.exact()) { result.exact().equals(value.exact()) }
+
+  // It goes up just when the bits spell a number that's below the chance of going up.
+  claim if succeeds {
+    every number: Ratio {
+      if is_spelled_by(number, old bits) { result == @neighbors(value).chosen_by(number) }
+    }
+  }
 
   neighbors = @neighbors(value)
   proof @neighbors_are_roundings(value.exact(), neighbors)
@@ -95,6 +102,11 @@ pub spec fn Neighbors.have_between(self, point: Ratio) -> Bool {
   @below.exact().is_below(point) and point.is_below(@above.exact())
 }
 
+// The neighbor that a number from 0 to 1 chooses. A share `chance_up` of them choose the one above.
+pub spec fn Neighbors.chosen_by(self, number: Ratio) -> Fraction {
+  if number.is_below(@chance_up.exact()) { @above } else { @below }
+}
+
 // Whether the neighbors are one step apart, unless there's no choice between them.
 pub spec fn Neighbors.are_apart_by(self, step: Ratio) -> Bool {
   @chance_up.exact().top == 0 or @above.exact().equals(@below.exact().plus(step))
@@ -118,6 +130,12 @@ fn Neighbors.choose<B: BitSource>(self, edit threshold: Threshold, edit bits: B)
   claim if succeeds {
     (result == @above and threshold.high().is_at_most(@chance_up.exact()))
       or (result == @below and @chance_up.exact().is_at_most(threshold.low()))
+  }
+
+  claim if succeeds {
+    every number: Ratio {
+      if (old threshold).spells(old bits, number) { result == @chosen_by(number) }
+    }
   }
 
   if threshold.is_below(@chance_up, edit bits) { @above } else { @below }

@@ -4,7 +4,7 @@
 // comparison looks at no more than two of them on average.
 
 import big { Integer }
-import ./bits { BitSource }
+import ./bits { BitSource, first_digit, later_digits }
 import ./fraction { Fraction }
 import ./ratio { Ratio, whole }
 
@@ -23,6 +23,24 @@ pub spec fn Threshold.is_between(self, low: Ratio, high: Ratio) -> Bool {
   low.is_at_most(@low()) and @high().is_at_most(high)
 }
 
+// Whether the digits so far, followed by the bits to come, are this number's.
+pub spec fn Threshold.spells<B: BitSource>(self, bits: B, number: Ratio) -> Bool {
+  @allows(number) and bits.spells(@undrawn_part(number))
+}
+
+// Whether a number begins with the digits so far.
+pub spec fn Threshold.allows(self, number: Ratio) -> Bool {
+  @low().is_at_most(number) and number.is_below(@high())
+}
+
+// What's left of a number once the digits so far are dropped, and the rest have moved up.
+pub spec fn Threshold.undrawn_part(self, number: Ratio) -> Ratio {
+  Ratio {
+    top: number.top * @scale.value() - @digits.value() * number.bottom,
+    bottom: number.bottom,
+  }
+}
+
 pub fn Threshold.new() -> Threshold {
   claim result.low() == whole(0) and result.high() == whole(1)
 
@@ -38,7 +56,18 @@ pub fn Threshold.is_below<B: BitSource>(edit self, limit: Fraction, edit bits: B
     if result { @high().is_at_most(limit.exact()) } else { limit.exact().is_at_most(@low()) }
   }
 
+  // The bits that are drawn become its digits, so the answer is about the number that they spell.
+  claim every number: Ratio {
+    if (old self).spells(old bits, number) {
+      @spells(bits, number) and if succeeds { result == number.is_below(limit.exact()) }
+    }
+  }
+
   loop {
+    invariant every number: Ratio {
+      if (old self).spells(old bits, number) { @spells(bits, number) }
+    }
+
     if @known_below(limit) is some(answer) { return answer }
     @add_digit(bits.next_bit())
   }
@@ -65,6 +94,11 @@ fn Threshold.add_digit(edit self, digit: Bool) {
   claim @low().equals(if digit { middle } else { low })
   claim @high().equals(if digit { high } else { middle })
   claim @is_between(low, high)
+  claim every number: Ratio {
+    if (old self).allows(number) and digit == first_digit((old self).undrawn_part(number)) {
+      @allows(number) and @undrawn_part(number) == later_digits((old self).undrawn_part(number))
+    }
+  }
 
   @digits = @digits.mul_int(2).add_int(if digit { 1 } else { 0 })
   @scale = @scale.mul_int(2)
