@@ -6,7 +6,7 @@
 
 part proofs/sequence
 
-import ./bits { BitSource }
+import ./bits { BitSource, is_spelled_by }
 import ./even { EvenGrid }
 import ./fraction { Fraction, exact_sum }
 import ./grid { Grid, Neighbors, OutOfRange }
@@ -19,6 +19,7 @@ pub type Sequence { pub readonly grid: EvenGrid, threshold: Threshold, owed: Fra
 
 pub fn Sequence.new(take grid: EvenGrid) -> Sequence {
   claim result.grid == old grid and result.exact_drift().equals(whole(0))
+  claim result.is_undrawn()
 
   Sequence { grid, threshold: Threshold(), owed: Fraction.zero() }
 }
@@ -33,11 +34,20 @@ pub fn Sequence.round<B: BitSource>(edit self, value: Fraction, edit bits: B) ->
   claim if succeeds { @continues(old self, value.exact(), result.exact()) }
   claim if fails { @continues(old self, whole(0), whole(0)) }
 
+  // One number decides every result, however many calls draw its digits, and even if some fail.
+  claim every number: Ratio {
+    if (old self).has_threshold(old bits, number) {
+      @has_threshold(bits, number)
+        and if succeeds { is_drift_for(@exact_drift(), @grid.step.exact(), number) }
+    }
+  }
+
   neighbors = @grid.neighbors(value)
   is_up = @goes_up(neighbors.chance_up, edit bits)
   proof {
     @grid.neighbors_are_roundings(value.exact(), neighbors)
     @drifts_by_the_error(old self, value.exact(), neighbors, is_up)
+    @drift_fits_threshold()
   }
 
   if is_up { neighbors.above } else { neighbors.below }
@@ -62,6 +72,11 @@ pub fn Sequence.round_all<B: BitSource>(
   }
 
   claim if succeeds { every_run_is_near(result, values, grid.step.exact()) }
+  claim if succeeds {
+    every number: Ratio {
+      if is_spelled_by(number, old bits) { are_chosen_by(result, values, grid, number) }
+    }
+  }
 
   var sequence = Sequence(grid), results = List<Fraction>()
   spec var history: List<Sequence> = [sequence]
@@ -75,8 +90,15 @@ pub fn Sequence.round_all<B: BitSource>(
     }
 
     invariant history[0].grid == grid and is_history(history, values[..at], results)
+    invariant every number: Ratio {
+      if is_spelled_by(number, old bits) {
+        sequence.has_threshold(bits, number) and sequence.has_chosen(results, values[..at], number)
+      }
+    }
 
+    spec before = sequence
     rounded = sequence.round(value, edit bits)
+    proof choice_is_added(before, sequence, results, values[..at], rounded, value)
     spec history = history + [sequence]
     results.push(rounded)
   }
@@ -94,6 +116,28 @@ pub spec fn every_run_is_near(results: [Fraction], values: [Fraction], distance:
   }
 }
 
+// Whether these are the results that a number from 0 to 1 chooses for the values.
+pub spec fn are_chosen_by(
+  results: [Fraction],
+  values: [Fraction],
+  grid: EvenGrid,
+  number: Ratio,
+) -> Bool {
+  results.size == values.size
+    and (every rounded in results { grid.has(rounded.exact()) })
+    and every end in 0..=values.size {
+      drift = exact_sum(results[..end]).minus(exact_sum(values[..end]))
+      is_drift_for(drift, grid.step.exact(), number)
+    }
+}
+
+// A number lets a running total be up to that share of a step too low, or less than the rest of the
+// step too high. Only one neighbor of each value keeps it so.
+pub spec fn is_drift_for(drift: Ratio, step: Ratio, number: Ratio) -> Bool {
+  whole(0).minus(number).times(step).is_at_most(drift)
+    and drift.is_below(whole(1).minus(number).times(step))
+}
+
 // Adds a part of a step to what's owed, and pays a whole one once that passes the threshold.
 fn Sequence.goes_up<B: BitSource>(edit self, share: Fraction, edit bits: B) -> Bool
     fails B.Failure {
@@ -106,6 +150,9 @@ fn Sequence.goes_up<B: BitSource>(edit self, share: Fraction, edit bits: B) -> B
   }
 
   claim if succeeds and result { share.exact().top != 0 }
+  claim every number: Ratio {
+    if (old self).has_threshold(old bits, number) { @has_threshold(bits, number) }
+  }
 
   spec before = self
   due = @owed.add(share)
@@ -153,4 +200,25 @@ pub spec fn Sequence.continues(self, earlier: Sequence, exact: Ratio, rounded: R
 // Whether two sequences have the same grid, and the same threshold as far as the earlier one knew.
 pub spec fn Sequence.follows(self, earlier: Sequence) -> Bool {
   @grid == earlier.grid and @threshold.is_between(earlier.threshold.low(), earlier.threshold.high())
+}
+
+// Whether the bits that the sequence has drawn, followed by those to come, spell this number.
+pub spec fn Sequence.has_threshold<B: BitSource>(self, bits: B, number: Ratio) -> Bool {
+  @threshold.spells(bits, number)
+}
+
+// Whether the sequence has rounded just these values so far, to the results that a number chooses.
+internal spec fn Sequence.has_chosen(
+  self,
+  results: [Fraction],
+  values: [Fraction],
+  number: Ratio,
+) -> Bool {
+  are_chosen_by(results, values, @grid, number)
+    and @exact_drift().equals(exact_sum(results).minus(exact_sum(values)))
+}
+
+// Whether the sequence has drawn no bits, so that its threshold is what the next ones spell.
+pub spec fn Sequence.is_undrawn(self) -> Bool {
+  @threshold.low() == whole(0) and @threshold.high() == whole(1)
 }

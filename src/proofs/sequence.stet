@@ -243,3 +243,65 @@ proof fn runs_are_within_a_step(history: [Sequence], values: [Fraction], results
     )
   }
 }
+
+proof fn Sequence.drift_fits_threshold(self) {
+  claim every number: Ratio {
+    if @threshold.allows(number) { is_drift_for(@exact_drift(), @grid.step.exact(), number) }
+  }
+
+  prove every number: Ratio {
+    if @threshold.allows(number) { is_drift_for(@exact_drift(), @grid.step.exact(), number) }
+  } by {
+    order_is_transitive(@owed.exact(), @threshold.low(), number)
+    order_is_transitive(number, @threshold.high(), @owed.exact().plus(whole(1)))
+    owing_is_drift(@owed.exact(), @grid.step.exact(), number)
+  }
+}
+
+proof fn owing_is_drift(owed: Ratio, step: Ratio, number: Ratio) {
+  require whole(0).is_below(step), owed.is_at_most(number), number.is_below(owed.plus(whole(1)))
+  claim is_drift_for(whole(0).minus(owed.times(step)), step, number)
+
+  ratio.scaling_keeps_order(whole(0).minus(number), whole(0).minus(owed), step)
+  ratio.scaling_keeps_order(whole(0).minus(owed), whole(1).minus(number), step)
+}
+
+internal proof fn equal_drifts_fit_alike(drift: Ratio, same: Ratio, step: Ratio, number: Ratio) {
+  require drift.equals(same), is_drift_for(drift, step, number)
+  claim is_drift_for(same, step, number)
+
+  (least, limit) = (whole(0).minus(number).times(step), whole(1).minus(number).times(step))
+  ratio.equals_compare_alike(drift, same, least, least)
+  ratio.equals_compare_alike(drift, same, limit, limit)
+}
+
+internal proof fn choice_is_added(
+  before: Sequence,
+  after: Sequence,
+  results: [Fraction],
+  values: [Fraction],
+  rounded: Fraction,
+  value: Fraction,
+) {
+  require after.continues(before, value.exact(), rounded.exact()), after.grid.has(rounded.exact())
+  claim every number: Ratio {
+    if before.has_chosen(results, values, number)
+        and is_drift_for(after.exact_drift(), after.grid.step.exact(), number) {
+      after.has_chosen(results + [rounded], values + [value], number)
+    }
+  }
+
+  prove every number: Ratio {
+    if before.has_chosen(results, values, number)
+        and is_drift_for(after.exact_drift(), after.grid.step.exact(), number) {
+      after.has_chosen(results + [rounded], values + [value], number)
+    }
+  } by {
+    exact = (exact_sum(values), value.exact())
+    totals = (exact_sum(results), rounded.exact())
+    changes_add_up(whole(0), before.exact_drift(), after.exact_drift(), exact, totals)
+    drift = exact_sum(results + [rounded]).minus(exact_sum(values + [value]))
+    prove after.exact_drift().equals(drift)
+    equal_drifts_fit_alike(after.exact_drift(), drift, after.grid.step.exact(), number)
+  }
+}
