@@ -3,12 +3,12 @@
 // Read from left to right, each group is a run of consecutive values. A Sequence keeps every run
 // within a step, so one pass takes care of all the levels at once.
 
-import ./bits { BitSource }
+import ./bits { BitSource, is_spelled_by }
 import ./even { EvenGrid }
 import ./fraction { Fraction }
 import ./grid { Grid, OutOfRange }
 import ./ratio { Ratio, whole }
-import ./sequence { Sequence, run_is_within_a_step, runs_join }
+import ./sequence { Sequence, are_chosen_by, choice_is_added, run_is_within_a_step, runs_join }
 
 // A value, or a group of values and smaller groups.
 pub type Nested = value(Fraction) | group(List<Nested>)
@@ -55,12 +55,26 @@ pub fn Nested.round<B: BitSource>(self, grid: EvenGrid, edit bits: B) -> Nested
   claim if succeeds { result.is_rounding_of(self, grid) and @is_covered_by(grid) }
   claim if fails OutOfRange(_) { not @is_covered_by(grid) }
 
+  // Each value gets the result that it would in a list, and so has the same odds.
+  claim if succeeds {
+    every number: Ratio {
+      if is_spelled_by(number, old bits) { are_chosen_by(result.leaves(), @leaves(), grid, number) }
+    }
+  }
+
   var sequence = Sequence(grid)
-  @round_in(edit sequence, edit bits)
+  @round_in(edit sequence, edit bits, proof_only(Earlier { results: [], values: [] }))
 }
 
-fn Nested.round_in<B: BitSource>(self, edit sequence: Sequence, edit bits: B) -> Nested
-    fails OutOfRange | B.Failure {
+// What a sequence has rounded before it gets to a part of the tree.
+spec data Earlier { results: List<Fraction>, values: List<Fraction> }
+
+fn Nested.round_in<B: BitSource>(
+  self,
+  edit sequence: Sequence,
+  edit bits: B,
+  earlier: ProofOnly<Earlier>,
+) -> Nested fails OutOfRange | B.Failure {
   spec grid = (old sequence).grid
 
   claim if succeeds { result.is_rounding_of(self, grid) and @is_covered_by(grid) }
@@ -69,8 +83,20 @@ fn Nested.round_in<B: BitSource>(self, edit sequence: Sequence, edit bits: B) ->
     sequence.continues(old sequence, @exact_total(), result.exact_total())
   }
 
+  claim if succeeds {
+    every number: Ratio {
+      if earlier.is_chosen(old sequence, old bits, number) {
+        earlier.then(result.leaves(), @leaves()).is_chosen(sequence, bits, number)
+      }
+    }
+  }
+
   rounded: Nested = match self {
-    :value(value) => :value(sequence.round(value, edit bits))
+    :value(value) => {
+      next = sequence.round(value, edit bits)
+      proof choice_is_added(old sequence, sequence, earlier.results, earlier.values, next, value)
+      :value(next)
+    }
     :group(members) => {
       var results = List<Nested>()
       for at, member in members {
@@ -81,9 +107,16 @@ fn Nested.round_in<B: BitSource>(self, edit sequence: Sequence, edit bits: B) ->
 
         // The members so far are one run of the sequence, which is why their total stays close.
         invariant sequence.continues(old sequence, total_of(members[..at]), total_of(results))
+        invariant every number: Ratio {
+          if earlier.is_chosen(old sequence, old bits, number) {
+            earlier.then(leaves_of(results), leaves_of(members[..at]))
+              .is_chosen(sequence, bits, number)
+          }
+        }
 
         spec before = sequence
-        next = member.round_in(edit sequence, edit bits)
+        spec so_far = earlier.then(leaves_of(results), leaves_of(members[..at]))
+        next = member.round_in(edit sequence, edit bits, proof_only(so_far))
         proof runs_join(
           old sequence,
           before,
@@ -132,4 +165,26 @@ pub spec fn Nested.is_covered_by(self, grid: EvenGrid) -> Bool {
     :value(value) => grid.covers(value.exact())
     :group(members) => every member in members { member.is_covered_by(grid) }
   }
+}
+
+// The values at every depth, from left to right.
+pub spec fn Nested.leaves(self) -> [Fraction] {
+  match self {
+    :value(value) => [value]
+    :group(members) => leaves_of(members)
+  }
+}
+
+pub spec fn leaves_of(members: [Nested]) -> [Fraction] {
+  if members.size == 0 { return [] }
+  leaves_of(members[..members.size - 1]) + members[members.size - 1].leaves()
+}
+
+spec fn Earlier.then(self, results: [Fraction], values: [Fraction]) -> Earlier {
+  Earlier { results: @results + results, values: @values + values }
+}
+
+// Whether the sequence has rounded just these values, by the number that's still its threshold.
+spec fn Earlier.is_chosen<B: BitSource>(self, sequence: Sequence, bits: B, number: Ratio) -> Bool {
+  sequence.has_threshold(bits, number) and sequence.has_chosen(@results, @values, number)
 }
