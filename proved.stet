@@ -1,14 +1,15 @@
 // This file is only here for its proofs. It has no "pub module" line, so users can't import it.
 //
-// These claims are about the harm that a user fears, and not about how the package avoids it. They
-// use ByteBits, so they hold for every string of bits, fair or not.
+// These claims are about the harm that a user fears, and not about how the package avoids it. Those
+// that take a ByteBits hold for every string of bits, fair or not.
 
-import ./src/bits { ByteBits }
+import ./src/bits { BitSource, ByteBits }
 import ./src/even { EvenGrid, is_on_step, near_steps_are_equal, steps_add_up }
 import ./src/floating { FloatGrid }
 import ./src/fraction { Fraction, exact_sum }
 import ./src/grid { Grid }
-import ./src/ratio { whole }
+import ./src/proofs/average { are_off_by, choice_is_off_by, results_average_out }
+import ./src/ratio { Ratio, whole }
 import ./src/sequence { Sequence }
 
 // Splitting a bill never loses or invents a cent: if the shares add up to a whole number of steps,
@@ -35,4 +36,56 @@ pub fn round_to_float(grid: FloatGrid, value: Fraction, edit bits: ByteBits) -> 
 
   proof grid.has_zero(whole(0))
   grid.round(value, edit bits)
+}
+
+// Rounding doesn't drift. Each function below rounds once for every string of `length` bits, and
+// all of its results together are off by less than one step. So their average is off by less than
+// step / 2^length, which leaves no room for a bias as the strings get longer.
+
+// A list has room for 2^48 results. The lemma `results_average_out` has no such limit.
+pub type Length = Int where 0 <= it <= 48
+
+// The binary digits of top / bottom. With a bottom of 2^length, that's a string of `length` bits,
+// followed by as many zeros as it takes to settle a result.
+type Digits { top: Int, bottom: Int } where 0 <= top < bottom <= 1 << 48
+
+Digits is BitSource {
+  spec fn spells(self, number: Ratio) -> Bool { number == Ratio { top: @top, bottom: @bottom } }
+
+  fn next_bit(edit self) -> Bool {
+    is_one = 2 * @top >= @bottom
+    @top = 2 * @top % @bottom
+    is_one
+  }
+}
+
+pub fn round_alone_every_way<G: Grid>(grid: G, value: Fraction, length: Length) -> List<Fraction> {
+  claim fails == not grid.covers(value.exact())
+  claim if succeeds { result.size == 1 << length }
+  claim if succeeds {
+    neighbors = grid.neighbors(value)
+    gap = neighbors.above.exact().minus(neighbors.below.exact())
+    if neighbors.have_between(value.exact()) {
+      exact_sum(result).is_near(whole(result.size).times(value.exact()), gap)
+    }
+  }
+
+  neighbors = grid.neighbors(value)
+  spec gap = neighbors.above.exact().minus(neighbors.below.exact())
+  count = 1 << length
+  var results = List<Fraction>()
+  for top in 0..count {
+    invariant results.size == top
+    invariant are_off_by(results, count, value.exact(), neighbors.chance_up.exact(), whole(0), gap)
+
+    var bits = Digits { top, bottom: count }
+    proof choice_is_off_by(neighbors, value.exact(), Ratio { top, bottom: count })
+    results.push(grid.round(value, edit bits))
+  }
+
+  proof if neighbors.have_between(value.exact()) {
+    results_average_out(results, value.exact(), neighbors.chance_up.exact(), whole(0), gap)
+  }
+
+  results
 }

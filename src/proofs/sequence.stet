@@ -73,7 +73,13 @@ proof fn Sequence.drifts_by_the_error(
   )
 }
 
-proof fn error_in_steps(below: Ratio, above: Ratio, share: Ratio, value: Ratio, step: Ratio) {
+internal proof fn error_in_steps(
+  below: Ratio,
+  above: Ratio,
+  share: Ratio,
+  value: Ratio,
+  step: Ratio,
+) {
   require below.plus(share.times(above.minus(below))).equals(value)
   require share.top == 0 or above.equals(below.plus(step))
   claim whole(0).minus(share).times(step).equals(below.minus(value))

@@ -1,0 +1,197 @@
+// Why results average out to their value, over the evenly spaced numbers 0/count, 1/count and so
+// on.
+//
+// Errors are counted in gaps between neighbors. A number below the chance of going up gives an
+// error of 1 - chance, and any other gives -chance. So the errors add up to how many numbers go up,
+// less count * chance, which is under 1 however large the count is.
+
+import ../fraction { Fraction, exact_sum }
+import ../grid { Neighbors }
+import ../ratio { Ratio, equality_is_transitive, order_is_transitive, whole }
+import ../sequence { error_in_steps }
+
+pub spec fn is_chance(chance: Ratio) -> Bool {
+  whole(0).is_at_most(chance) and chance.is_below(whole(1))
+}
+
+// The error of the neighbor that a number chooses.
+pub spec fn error_by(chance: Ratio, number: Ratio) -> Ratio {
+  whole(if number.is_below(chance) { 1 } else { 0 }).minus(chance)
+}
+
+// Whether a result is `errors` gaps above the value.
+pub spec fn is_off_by(result: Ratio, value: Ratio, errors: Ratio, gap: Ratio) -> Bool {
+  result.minus(value).equals(errors.times(gap))
+}
+
+// The total error of the first `done` numbers.
+spec fn total_error(chance: Ratio, done: Int, count: Int) -> Ratio {
+  ups = min(done, (chance.top * count).ceil_div(chance.bottom))
+  Ratio { top: ups * chance.bottom - done * chance.top, bottom: chance.bottom }
+}
+
+proof fn one_more_error(chance: Ratio, done: Int, count: Int) {
+  require is_chance(chance), 0 <= done < count
+  claim total_error(chance, done + 1, count).top
+    == total_error(chance, done, count).top
+      + error_by(chance, Ratio { top: done, bottom: count }).top
+}
+
+proof fn errors_cancel(chance: Ratio, count: Int) {
+  require is_chance(chance), count > 0
+  claim total_error(chance, 0, count).top == 0
+  claim is_chance(total_error(chance, count, count))
+}
+
+// Whether each number's result is off by its error at the chance `own`, less that at `carried`. In
+// a sequence, that's the error of the running total before it. A value alone carries none.
+pub spec fn are_off_by(
+  results: [Fraction],
+  count: Int,
+  value: Ratio,
+  own: Ratio,
+  carried: Ratio,
+  gap: Ratio,
+) -> Bool {
+  count > 0 and every at, rounded in results {
+    number = Ratio { top: at, bottom: count }
+    is_off_by(rounded.exact(), value, error_by(own, number).minus(error_by(carried, number)), gap)
+  }
+}
+
+proof fn errors_add_up(
+  results: [Fraction],
+  count: Int,
+  value: Ratio,
+  own: Ratio,
+  carried: Ratio,
+  gap: Ratio,
+) {
+  require is_chance(own), is_chance(carried), results.size <= count
+  require are_off_by(results, count, value, own, carried, gap)
+  claim is_off_by(
+    exact_sum(results),
+    whole(results.size).times(value),
+    total_error(own, results.size, count).minus(total_error(carried, results.size, count)),
+    gap,
+  )
+
+  if results.size == 0 {
+    errors_cancel(own, count)
+    errors_cancel(carried, count)
+  } else {
+    done = results.size - 1
+    number = Ratio { top: done, bottom: count }
+    errors_add_up(results[..done], count, value, own, carried, gap)
+    one_more_error(own, done, count)
+    one_more_error(carried, done, count)
+    one_more_result(
+      (exact_sum(results[..done]), results[done].exact()),
+      done,
+      value,
+      total_error(own, done, count).minus(total_error(carried, done, count)),
+      error_by(own, number).minus(error_by(carried, number)),
+      total_error(own, done + 1, count).minus(total_error(carried, done + 1, count)),
+      gap,
+    )
+  }
+}
+
+proof fn one_more_result(
+  results: (Ratio, Ratio),
+  done: Int,
+  value: Ratio,
+  before: Ratio,
+  error: Ratio,
+  after: Ratio,
+  gap: Ratio,
+) {
+  require is_off_by(results.0, whole(done).times(value), before, gap)
+  require is_off_by(results.1, value, error, gap)
+  require after.top == before.top + error.top,
+    after.bottom == before.bottom,
+    after.bottom == error.bottom
+  claim is_off_by(results.0.plus(results.1), whole(done + 1).times(value), after, gap)
+
+  total = results.0.plus(results.1).minus(whole(done + 1).times(value))
+  errors_split(results.0, results.1, done, value)
+  ratio.sum_of_equals(
+    total,
+    results.0.minus(whole(done).times(value)),
+    before.times(gap),
+    results.1.minus(value),
+    error.times(gap),
+  )
+  equality_is_transitive(total, before.times(gap).plus(error.times(gap)), after.times(gap))
+}
+
+proof fn errors_split(first: Ratio, second: Ratio, done: Int, value: Ratio) {
+  claim first.plus(second)
+    .minus(whole(done + 1).times(value))
+    .equals(first.minus(whole(done).times(value)).plus(second.minus(value)))
+
+  (total, truth) = (first.plus(second), whole(done).times(value))
+  ratio.equal_differences(whole(done + 1).times(value), truth.plus(value), total)
+  equality_is_transitive(
+    total.minus(whole(done + 1).times(value)),
+    total.minus(truth.plus(value)),
+    first.minus(truth).plus(second.minus(value)),
+  )
+}
+
+// All the results together are off by less than one gap, so their average is off by less than
+// gap / count.
+pub proof fn results_average_out(
+  results: [Fraction],
+  value: Ratio,
+  own: Ratio,
+  carried: Ratio,
+  gap: Ratio,
+) {
+  require is_chance(own), is_chance(carried), whole(0).is_below(gap)
+  require are_off_by(results, results.size, value, own, carried, gap)
+  claim exact_sum(results).is_near(whole(results.size).times(value), gap)
+
+  count = results.size
+  errors_add_up(results, count, value, own, carried, gap)
+  errors_cancel(own, count)
+  errors_cancel(carried, count)
+  errors = total_error(own, count, count).minus(total_error(carried, count, count))
+  prove errors.abs().is_below(whole(1))
+  ratio.scaling_keeps_order(errors.abs(), whole(1), gap)
+  prove errors.times(gap).abs().is_below(gap)
+  ratio.equals_are_as_small(
+    exact_sum(results).minus(whole(count).times(value)),
+    errors.times(gap),
+    gap,
+  )
+}
+
+pub proof fn choice_is_off_by(neighbors: Neighbors, value: Ratio, number: Ratio) {
+  require neighbors.surround(value), is_chance(number)
+  claim is_off_by(
+    neighbors.chosen_by(number).exact(),
+    value,
+    error_by(neighbors.chance_up.exact(), number).minus(error_by(whole(0), number)),
+    neighbors.above.exact().minus(neighbors.below.exact()),
+  )
+
+  sides_are_off_by(
+    neighbors.below.exact(),
+    neighbors.above.exact(),
+    neighbors.chance_up.exact(),
+    value,
+  )
+}
+
+proof fn sides_are_off_by(below: Ratio, above: Ratio, chance: Ratio, value: Ratio) {
+  require below.plus(chance.times(above.minus(below))).equals(value)
+  claim is_off_by(below, value, whole(0).minus(chance), above.minus(below))
+  claim if chance.top != 0 {
+    is_off_by(above, value, whole(1).minus(chance), above.minus(below))
+  }
+
+  gap = above.minus(below)
+  prove above.equals(below.plus(gap))
+  error_in_steps(below, above, chance, value, gap)
+}
