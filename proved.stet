@@ -8,7 +8,9 @@ import ./src/even { EvenGrid, is_on_step, near_steps_are_equal, steps_add_up }
 import ./src/floating { FloatGrid }
 import ./src/fraction { Fraction, exact_sum }
 import ./src/grid { Grid }
-import ./src/proofs/average { are_off_by, choice_is_off_by, results_average_out }
+import ./src/proofs/average {
+  are_off_by, choice_is_off_by, result_is_off_by, results_average_out, total_chance,
+}
 import ./src/ratio { Ratio, whole }
 import ./src/sequence { Sequence }
 
@@ -22,7 +24,7 @@ pub fn split_bill(shares: [Fraction], step: Fraction, edit bits: ByteBits) -> Li
   rounded = Sequence.round_all(EvenGrid(step, Fraction.zero()), shares, edit bits)
   prove exact_sum(rounded[0..rounded.size]).is_near(exact_sum(shares[0..shares.size]), step.exact())
   proof if is_on_step(exact_sum(shares), whole(0), step.exact()) {
-    steps_add_up(rounded, step.exact())
+    steps_add_up(rounded, whole(0), step.exact())
     near_steps_are_equal(exact_sum(rounded), exact_sum(shares), step.exact())
   }
 
@@ -87,5 +89,37 @@ pub fn round_alone_every_way<G: Grid>(grid: G, value: Fraction, length: Length) 
     results_average_out(results, value.exact(), neighbors.chance_up.exact(), whole(0), gap)
   }
 
+  results
+}
+
+// Returns the results of the value at one place in a list.
+pub fn round_in_list_every_way(
+  grid: EvenGrid,
+  values: [Fraction],
+  at: Size,
+  length: Length,
+) -> List<Fraction> {
+  require at < values.size
+  claim succeeds == every value in values { grid.covers(value.exact()) }
+  claim if succeeds { result.size == 1 << length }
+  claim if succeeds {
+    exact_sum(result).is_near(whole(result.size).times(values[at].exact()), grid.step.exact())
+  }
+
+  spec (value, step) = (values[at].exact(), grid.step.exact())
+  spec (own, carried) = (total_chance(values[..at + 1], grid), total_chance(values[..at], grid))
+  count = 1 << length
+  var results = List<Fraction>()
+  for top in 0..count {
+    invariant results.size == top and are_off_by(results, count, value, own, carried, step)
+    invariant top == 0 or every other in values { grid.covers(other.exact()) }
+
+    var bits = Digits { top, bottom: count }
+    rounded = Sequence.round_all(grid, values, edit bits)
+    proof result_is_off_by(rounded, values, grid, Ratio { top, bottom: count }, at)
+    results.push(rounded[at])
+  }
+
+  proof results_average_out(results, value, own, carried, step)
   results
 }

@@ -93,3 +93,29 @@ pub proof fn sum_of_equals(sum: Ratio, a: Ratio, same_a: Ratio, b: Ratio, same_b
   require sum.equals(a.plus(b)), a.equals(same_a), b.equals(same_b)
   claim sum.equals(same_a.plus(same_b))
 }
+
+pub proof fn difference_of_equals(
+  difference: Ratio,
+  a: Ratio,
+  same_a: Ratio,
+  b: Ratio,
+  same_b: Ratio,
+) {
+  require difference.equals(a.minus(b)), a.equals(same_a), b.equals(same_b)
+  claim difference.equals(same_a.minus(same_b))
+
+  sum_of_equals(difference, a, same_a, whole(0).minus(b), whole(0).minus(same_b))
+}
+
+pub proof fn scaling_distributes(a: Ratio, b: Ratio, factor: Ratio) {
+  claim a.times(factor).minus(b.times(factor)).equals(a.minus(b).times(factor))
+}
+
+pub proof fn differences_add_up(a: Ratio, b: Ratio, c: Ratio, d: Ratio) {
+  claim a.plus(b).minus(c.plus(d)) == a.minus(c).plus(b.minus(d))
+}
+
+pub proof fn subtracting_undoes_adding(sum: Ratio, a: Ratio, b: Ratio) {
+  require sum == a.plus(b)
+  claim b.equals(sum.minus(a))
+}

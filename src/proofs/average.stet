@@ -5,10 +5,11 @@
 // error of 1 - chance, and any other gives -chance. So the errors add up to how many numbers go up,
 // less count * chance, which is under 1 however large the count is.
 
+import ../even { EvenGrid, is_on_step, steps_add_up }
 import ../fraction { Fraction, exact_sum }
-import ../grid { Neighbors }
-import ../ratio { Ratio, equality_is_transitive, order_is_transitive, whole }
-import ../sequence { error_in_steps }
+import ../grid { Grid, Neighbors }
+import ../ratio { Ratio, Whole, equality_is_transitive, order_is_transitive, whole }
+import ../sequence { are_chosen_by, equal_drifts_fit_alike, error_in_steps, is_drift_for }
 
 pub spec fn is_chance(chance: Ratio) -> Bool {
   whole(0).is_at_most(chance) and chance.is_below(whole(1))
@@ -131,6 +132,7 @@ proof fn errors_split(first: Ratio, second: Ratio, done: Int, value: Ratio) {
     .equals(first.minus(whole(done).times(value)).plus(second.minus(value)))
 
   (total, truth) = (first.plus(second), whole(done).times(value))
+  ratio.differences_add_up(first, second, truth, value)
   ratio.equal_differences(whole(done + 1).times(value), truth.plus(value), total)
   equality_is_transitive(
     total.minus(whole(done + 1).times(value)),
@@ -194,4 +196,155 @@ proof fn sides_are_off_by(below: Ratio, above: Ratio, chance: Ratio, value: Rati
   gap = above.minus(below)
   prove above.equals(below.plus(gap))
   error_in_steps(below, above, chance, value, gap)
+}
+
+// In a list, each running total is rounded as one value would be, to the totals that the grid's
+// values can make. This is its chance of going up.
+pub spec fn total_chance(values: [Fraction], grid: EvenGrid) -> Ratio {
+  claim is_chance(result)
+
+  start = whole(values.size).times(grid.origin.exact())
+  fractional_part(in_steps(exact_sum(values).minus(start), grid.step.exact()))
+}
+
+spec fn in_steps(distance: Ratio, step: Ratio) -> Ratio {
+  require whole(0).is_below(step)
+
+  distance.times(Ratio { top: step.bottom, bottom: step.top })
+}
+
+spec fn fractional_part(number: Ratio) -> Ratio {
+  Ratio { top: number.top.floor_mod(number.bottom), bottom: number.bottom }
+}
+
+// A result is the difference of two running totals, and so is its error.
+pub proof fn result_is_off_by(
+  results: [Fraction],
+  values: [Fraction],
+  grid: EvenGrid,
+  number: Ratio,
+  at: Int,
+) {
+  require are_chosen_by(results, values, grid, number), is_chance(number), 0 <= at < values.size
+  claim is_off_by(
+    results[at].exact(),
+    values[at].exact(),
+    error_by(total_chance(values[..at + 1], grid), number)
+      .minus(error_by(total_chance(values[..at], grid), number)),
+    grid.step.exact(),
+  )
+
+  total_is_off_by(results[..at], values[..at], grid, number)
+  total_is_off_by(results[..at + 1], values[..at + 1], grid, number)
+  errors_subtract(
+    (exact_sum(results[..at]), results[at].exact()),
+    (exact_sum(values[..at]), values[at].exact()),
+    error_by(total_chance(values[..at], grid), number),
+    error_by(total_chance(values[..at + 1], grid), number),
+    grid.step.exact(),
+  )
+}
+
+proof fn errors_subtract(
+  rounded: (Ratio, Ratio),
+  exact: (Ratio, Ratio),
+  before: Ratio,
+  after: Ratio,
+  step: Ratio,
+) {
+  require is_off_by(rounded.0, exact.0, before, step)
+  require is_off_by(rounded.0.plus(rounded.1), exact.0.plus(exact.1), after, step)
+  claim is_off_by(rounded.1, exact.1, after.minus(before), step)
+
+  (earlier, later) =
+    (rounded.0.minus(exact.0), rounded.0.plus(rounded.1).minus(exact.0.plus(exact.1)))
+  ratio.differences_add_up(rounded.0, rounded.1, exact.0, exact.1)
+  ratio.subtracting_undoes_adding(later, earlier, rounded.1.minus(exact.1))
+  ratio.difference_of_equals(
+    rounded.1.minus(exact.1),
+    later,
+    after.times(step),
+    earlier,
+    before.times(step),
+  )
+  ratio.scaling_distributes(after, before, step)
+  equality_is_transitive(
+    rounded.1.minus(exact.1),
+    after.times(step).minus(before.times(step)),
+    after.minus(before).times(step),
+  )
+}
+
+proof fn total_is_off_by(results: [Fraction], values: [Fraction], grid: EvenGrid, number: Ratio) {
+  spec step = grid.step.exact()
+
+  require results.size == values.size, is_chance(number)
+  require every rounded in results { grid.has(rounded.exact()) }
+  require is_drift_for(exact_sum(results).minus(exact_sum(values)), step, number)
+
+  claim is_off_by(
+    exact_sum(results),
+    exact_sum(values),
+    error_by(total_chance(values, grid), number),
+    step,
+  )
+
+  steps_add_up(results, grid.origin.exact(), step)
+  only_one_step_fits(
+    exact_sum(results),
+    exact_sum(values),
+    whole(values.size).times(grid.origin.exact()),
+    step,
+    number,
+  )
+}
+
+proof fn only_one_step_fits(total: Ratio, truth: Ratio, start: Ratio, step: Ratio, number: Ratio) {
+  require whole(0).is_below(step), is_chance(number), is_on_step(total, start, step)
+  require is_drift_for(total.minus(truth), step, number)
+  claim is_off_by(
+    total,
+    truth,
+    error_by(fractional_part(in_steps(truth.minus(start), step)), number),
+    step,
+  )
+
+  position = in_steps(truth.minus(start), step)
+  error = error_by(fractional_part(position), number)
+  prove every n: Whole {
+    if total.equals(start.plus(whole(n.value).times(step))) { is_off_by(total, truth, error, step) }
+  } by {
+    steps = whole(n.value).minus(position)
+    distance_in_steps(total, truth, start, step, n.value)
+    equal_drifts_fit_alike(total.minus(truth), steps.times(step), step, number)
+    ratio.scaling_keeps_order(whole(0).minus(number), steps, step)
+    ratio.scaling_keeps_order(steps, whole(1).minus(number), step)
+    only_one_whole_fits(n.value, position, number)
+  }
+}
+
+proof fn distance_in_steps(total: Ratio, truth: Ratio, start: Ratio, step: Ratio, n: Int) {
+  require whole(0).is_below(step), total.equals(start.plus(whole(n).times(step)))
+  claim is_off_by(total, truth, whole(n).minus(in_steps(truth.minus(start), step)), step)
+
+  point = start.plus(whole(n).times(step))
+  ratio.equal_differences(total, point, truth)
+  equality_is_transitive(
+    total.minus(truth),
+    point.minus(truth),
+    whole(n).minus(in_steps(truth.minus(start), step)).times(step),
+  )
+}
+
+proof fn only_one_whole_fits(n: Int, position: Ratio, number: Ratio) {
+  spec error = whole(n).minus(position)
+
+  require is_chance(number)
+  require whole(0).minus(number).is_at_most(error), error.is_below(whole(1).minus(number))
+
+  claim error == error_by(fractional_part(position), number)
+
+  up = n - position.top.floor_div(position.bottom)
+  prove error == whole(up).minus(fractional_part(position))
+  prove 0 <= up <= 1
 }

@@ -113,33 +113,40 @@ internal proof fn coarse_steps_are_fine_steps(
   }
 }
 
-pub proof fn steps_add_up(values: [Fraction], step: Ratio) {
-  require every value in values { is_on_step(value.exact(), whole(0), step) }
-  claim is_on_step(fraction.exact_sum(values), whole(0), step)
+pub proof fn steps_add_up(values: [Fraction], origin: Ratio, step: Ratio) {
+  require every value in values { is_on_step(value.exact(), origin, step) }
+  claim is_on_step(fraction.exact_sum(values), whole(values.size).times(origin), step)
 
-  if values.size > 0 {
-    steps_add_up(values[..values.size - 1], step)
-    two_steps_add_up(
-      fraction.exact_sum(values[..values.size - 1]),
-      values[values.size - 1].exact(),
-      step,
-    )
+  if values.size == 0 {
+    whole_position_is_on_step(whole(0), Whole { value: 0 }, whole(0).times(origin), step)
+  } else {
+    last = values.size - 1
+    steps_add_up(values[..last], origin, step)
+    two_steps_add_up(fraction.exact_sum(values[..last]), values[last].exact(), last, origin, step)
   }
 }
 
-proof fn two_steps_add_up(first: Ratio, second: Ratio, step: Ratio) {
-  require is_on_step(first, whole(0), step), is_on_step(second, whole(0), step)
-  claim is_on_step(first.plus(second), whole(0), step)
+proof fn two_steps_add_up(first: Ratio, second: Ratio, count: Int, origin: Ratio, step: Ratio) {
+  require is_on_step(first, whole(count).times(origin), step), is_on_step(second, origin, step)
+  claim is_on_step(first.plus(second), whole(count + 1).times(origin), step)
 
+  (start, next_start) = (whole(count).times(origin), whole(count + 1).times(origin))
   prove every m: Whole {
     every n: Whole {
-      if is_at(first, whole(m.value), whole(0), step)
-          and is_at(second, whole(n.value), whole(0), step) {
-        is_on_step(first.plus(second), whole(0), step)
+      if is_at(first, whole(m.value), start, step) and is_at(second, whole(n.value), origin, step) {
+        is_on_step(first.plus(second), next_start, step)
       }
     }
   } by {
-    multiple_is_on_step(first.plus(second), m.value + n.value, step)
+    points = (start.plus(whole(m.value).times(step)), origin.plus(whole(n.value).times(step)))
+    position = Whole { value: m.value + n.value }
+    ratio.sum_of_equals(first.plus(second), first, points.0, second, points.1)
+    ratio.equality_is_transitive(
+      first.plus(second),
+      points.0.plus(points.1),
+      next_start.plus(whole(position.value).times(step)),
+    )
+    whole_position_is_on_step(first.plus(second), position, next_start, step)
   }
 }
 
