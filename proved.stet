@@ -8,6 +8,7 @@ import ./src/even { EvenGrid, is_on_step, near_steps_are_equal, steps_add_up }
 import ./src/floating { FloatGrid }
 import ./src/fraction { Fraction, exact_sum }
 import ./src/grid { Grid }
+import ./src/nested { Nested, leaves_of }
 import ./src/proofs/average {
   are_off_by, choice_is_off_by, result_is_off_by, results_average_out, total_chance,
 }
@@ -122,4 +123,56 @@ pub fn round_in_list_every_way(
 
   proof results_average_out(results, value, own, carried, step)
   results
+}
+
+// Returns the results of the value at one place in a tree, counting from the left.
+pub fn round_in_tree_every_way(
+  grid: EvenGrid,
+  tree: Nested,
+  at: Size,
+  length: Length,
+) -> List<Fraction> {
+  require at < list_leaves(tree).size
+  claim succeeds == tree.is_covered_by(grid)
+  claim if succeeds { result.size == 1 << length }
+  claim if succeeds {
+    exact_sum(result)
+      .is_near(whole(result.size).times(tree.leaves()[at].exact()), grid.step.exact())
+  }
+
+  spec (values, step) = (tree.leaves(), grid.step.exact())
+  spec (own, carried) = (total_chance(values[..at + 1], grid), total_chance(values[..at], grid))
+  count = 1 << length
+  var results = List<Fraction>()
+  for top in 0..count {
+    invariant results.size == top
+      and are_off_by(results, count, values[at].exact(), own, carried, step)
+    invariant top == 0 or tree.is_covered_by(grid)
+
+    var bits = Digits { top, bottom: count }
+    rounded = list_leaves(tree.round(grid, edit bits))
+    proof result_is_off_by(rounded, values, grid, Ratio { top, bottom: count }, at)
+    results.push(rounded[at])
+  }
+
+  proof results_average_out(results, values[at].exact(), own, carried, step)
+  results
+}
+
+fn list_leaves(tree: Nested) -> List<Fraction> {
+  claim result == tree.leaves()
+
+  match tree {
+    :value(value) => [value]
+    :group(members) => {
+      var found = List<Fraction>()
+      for at, member in members {
+        invariant found == leaves_of(members[..at])
+
+        found.append(list_leaves(member))
+      }
+
+      found
+    }
+  }
 }

@@ -11,3 +11,11 @@ test "so does each third in a list, give or take one string" {
   results = round_in_list_every_way(EvenGrid(Fraction(1)), thirds, at, 10)
   expect Fraction.sum(results) == Fraction(ups)
 }
+
+test "and each third in a tree" {
+  third = Fraction(1, 3)
+  tree: Nested = :group([:value(third), :group([]), Nested.group_of([third, third])])
+  (at, ups) = each((0, 342), (1, 341), (2, 341))
+  results = round_in_tree_every_way(EvenGrid(Fraction(1)), tree, at, 10)
+  expect Fraction.sum(results) == Fraction(ups)
+}
