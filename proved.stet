@@ -7,7 +7,7 @@ import ./src/bits { BitSource, ByteBits }
 import ./src/even { EvenGrid, is_on_step, near_steps_are_equal, steps_add_up }
 import ./src/floating { FloatGrid }
 import ./src/fraction { Fraction, exact_sum }
-import ./src/grid { Grid }
+import ./src/grid { Grid, OutOfRange }
 import ./src/nested { Nested, leaves_of }
 import ./src/proofs/average {
   are_off_by, choice_is_off_by, result_is_off_by, results_average_out, total_chance,
@@ -39,6 +39,30 @@ pub fn round_to_float(grid: FloatGrid, value: Fraction, edit bits: ByteBits) -> 
 
   proof grid.has_zero(whole(0))
   grid.round(value, edit bits)
+}
+
+// A budget's grand total is never a whole step out, and is never refused while its items are in
+// range. Being generic, this also has a tree's claims proved for any source, even one that fails.
+pub fn round_budget<B: BitSource>(budget: Nested, grid: EvenGrid, edit bits: B) -> Fraction
+    fails OutOfRange | B.Failure {
+  claim if succeeds {
+    result.exact().is_near(budget.exact_total(), grid.step.exact())
+  }
+
+  claim if fails OutOfRange(_) { not budget.is_covered_by(grid) }
+
+  rounded = budget.round(grid, edit bits)
+  total = rounded.total()
+  proof {
+    ratio.equal_differences(total.exact(), rounded.exact_total(), budget.exact_total())
+    ratio.equals_are_as_small(
+      total.exact().minus(budget.exact_total()),
+      rounded.exact_total().minus(budget.exact_total()),
+      grid.step.exact(),
+    )
+  }
+
+  total
 }
 
 // Rounding doesn't drift. Each function below rounds once for every string of `length` bits, and
