@@ -37,7 +37,7 @@ pub FixedBits is BitSource {
 }
 
 // What one string of bits leads to, and the chance that fair bits start with that string.
-pub data Outcome { values: List<Fraction>, chance: Fraction }
+pub data Outcome { values: List<Fraction>, chance: Fraction, bit_count: Int }
 
 pub fn outcomes(
   round: fn(edit FixedBits) -> List<Fraction> fails OutOfRange | OutOfBits,
@@ -51,7 +51,7 @@ pub fn outcomes(
       continue
     }
 
-    found.push(Outcome { values, chance: Fraction.power(2, -prefix.size) })
+    found.push(Outcome { values, chance: Fraction.power(2, -prefix.size), bit_count: bits.used })
   }
 
   found
@@ -65,6 +65,11 @@ pub fn expect_unbiased(brackets: [Bracket], found: [Outcome], max_bits: Int = sp
   expect found.all(outcome => outcome.values.size == brackets.size)
   unsettled = Fraction(1).sub(chance_that(found, _ => true))
   expect unsettled.compare(Fraction(brackets.size).mul(Fraction.power(2, -max_bits))) <= 0
+
+  // A value takes two bits at most on average, and none if it's on the grid.
+  average_bits = Fraction.sum(found.map(outcome => outcome.chance.mul(Fraction(outcome.bit_count))))
+  off_grid = brackets.count(bracket => bracket.below != bracket.above)
+  expect average_bits.compare(Fraction(2 * off_grid)) <= 0
 
   for at, bracket in brackets {
     Bracket { below, value, above } = bracket

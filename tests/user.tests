@@ -1,6 +1,8 @@
 // These see only what a program that imports the package does.
 
-import dither { BitSource, ByteBits, EvenGrid, FloatGrid, Fraction, Grid, ListedGrid, OutOfBits }
+import dither {
+  BitSource, ByteBits, EvenGrid, FloatGrid, Fraction, Grid, ListedGrid, Nested, OutOfBits, Sequence,
+}
 
 type SystemBits {}
 
@@ -30,4 +32,29 @@ test "of all 256 bytes, exactly the right number round up" {
 test "bits that run out are reported, and never guessed" {
   var bits = ByteBits([0])
   expect EvenGrid(Fraction(1)).round(Fraction(1, 1000), edit bits) fails OutOfBits {}
+}
+
+test "values that are rounded one at a time never share a bit" (byte: u8) {
+  var bits = ByteBits([byte])
+  for place in reverse 0..8 {
+    is_up = EvenGrid(Fraction(1)).round(Fraction(1, 2), edit bits) == Fraction(1)
+    expect is_up == ((byte >> place) & 1 == 0)
+  }
+}
+
+test "a list or a tree that runs out of bits says so, and the same bytes with more finish it" {
+  grid = EvenGrid(Fraction(1))
+  values = [Fraction(1, 2), Fraction(5, 6)]
+  tree = Nested.group_of(values)
+
+  // These are the first digits of a third, where the second value turns.
+  var list_bits = ByteBits([0b0101_0101]), tree_bits = ByteBits([0b0101_0101])
+  expect Sequence.round_all(grid, values, edit list_bits) fails OutOfBits {}
+  expect tree.round(grid, edit tree_bits) fails OutOfBits {}
+
+  (more, second) = each((u8(0), 1), (u8(255), 0))
+  (list_bits, tree_bits) = (ByteBits([0b0101_0101, more]), ByteBits([0b0101_0101, more]))
+  expected = [Fraction(1), Fraction(second)]
+  expect Sequence.round_all(grid, values, edit list_bits) == expected
+  expect tree.round(grid, edit tree_bits) == Nested.group_of(expected)
 }
