@@ -30,3 +30,13 @@ test "numbers outgrow 64 bits without loss" {
   for n in 1..=50 { total = total.sub(Fraction(1, n)) }
   expect total == Fraction(0)
 }
+
+test "a common factor that outgrows 64 bits is canceled too" (a: i16, b: Denominator) {
+  (value, long) = (Fraction(a, b), Fraction.power(6, 50).add(Fraction(1)))
+  scaled = (value.numerator.mul(long.numerator), value.denominator.mul(long.numerator))
+  expect Fraction.from_integers(scaled.0, scaled.1) == value
+  expect value.mul(long).div(long) == value and value.div(long).mul(long) == value
+
+  tiny = Fraction(1).div(long)
+  expect value.add(tiny).sub(tiny) == value
+}

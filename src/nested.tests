@@ -1,4 +1,5 @@
 import random
+import ./bits { ByteBits }
 import ./odds { expect_unbiased_wholes, long_odds }
 
 // A generated tree, whose values are counted in twelfths.
@@ -93,4 +94,13 @@ test "odds that don't fit a machine's numbers are kept exactly" {
   odds = each(long_odds())
   original: Nested = :group([:value(odds), Nested.group_of([Fraction(-1, 3), odds.neg()])])
   expect_unbiased_wholes(leaves(original), (edit bits) => leaves(original.round(grid, edit bits)))
+}
+
+test "a tree is refused for its first value that's out of range, and its bits stay used" {
+  grid = EvenGrid(Fraction(1), lowest: Fraction(0), highest: Fraction(5))
+  (half, low, high) = (Fraction(1, 2), Fraction(-1), Fraction(6))
+  tree: Nested = :group([Nested.group_of([half, low]), :value(high)])
+  var bits = ByteBits([0])
+  expect tree.round(grid, edit bits) fails OutOfRange.too_low(value) and value == low
+  expect bits.used == 1
 }

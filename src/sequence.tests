@@ -99,3 +99,14 @@ test "odds that don't fit a machine's numbers are kept exactly, and so are those
     values.map(value => sequence.round(value, edit bits))
   })
 }
+
+test "the bits that a refused list has drawn stay used" {
+  grid = EvenGrid(Fraction(1), lowest: Fraction(0))
+  var bits = ByteBits([0])
+  expect Sequence.round_all(
+    grid,
+    [Fraction(1, 2), Fraction(-1)],
+    edit bits,
+  ) fails OutOfRange.too_low(_)
+  expect bits.used == 1
+}

@@ -58,3 +58,11 @@ test "a list or a tree that runs out of bits says so, and the same bytes with mo
   expect Sequence.round_all(grid, values, edit list_bits) == expected
   expect tree.round(grid, edit tree_bits) == Nested.group_of(expected)
 }
+
+test "a refusal says which end the value is beyond" {
+  grid = ListedGrid([Fraction(0), Fraction(1)])
+  expect grid.neighbors(Fraction(-1, 2)) fails low
+    and "{low}" == "-1/2 is out of range: it's below the grid's lowest value"
+  expect grid.neighbors(Fraction(3, 2)) fails high
+    and "{high}" == "3/2 is out of range: it's above the grid's highest value"
+}
