@@ -8,7 +8,7 @@ import ./src/even { EvenGrid, is_on_step, near_steps_are_equal, steps_add_up }
 import ./src/floating { FloatGrid }
 import ./src/fraction { Fraction, exact_sum }
 import ./src/grid { Grid, OutOfRange }
-import ./src/nested { Nested, leaves_of }
+import ./src/nested { Nested }
 import ./src/proofs/average {
   are_off_by, choice_is_off_by, result_is_off_by, results_average_out, total_chance,
 }
@@ -53,14 +53,11 @@ pub fn round_budget<B: BitSource>(budget: Nested, grid: EvenGrid, edit bits: B) 
 
   rounded = budget.round(grid, edit bits)
   total = rounded.total()
-  proof {
-    ratio.equal_differences(total.exact(), rounded.exact_total(), budget.exact_total())
-    ratio.equals_are_as_small(
-      total.exact().minus(budget.exact_total()),
-      rounded.exact_total().minus(budget.exact_total()),
-      grid.step.exact(),
-    )
-  }
+  proof ratio.equals_are_as_small(
+    total.exact().minus(budget.exact_total()),
+    rounded.exact_total().minus(budget.exact_total()),
+    grid.step.exact(),
+  )
 
   total
 }
@@ -190,11 +187,7 @@ fn list_leaves(tree: Nested) -> List<Fraction> {
     :value(value) => [value]
     :group(members) => {
       var found = List<Fraction>()
-      for at, member in members {
-        invariant found == leaves_of(members[..at])
-
-        found.append(list_leaves(member))
-      }
+      for member in members { found.append(list_leaves(member)) }
 
       found
     }

@@ -175,7 +175,7 @@ pub spec fn Nested.leaves(self) -> [Fraction] {
   }
 }
 
-pub spec fn leaves_of(members: [Nested]) -> [Fraction] {
+spec fn leaves_of(members: [Nested]) -> [Fraction] {
   if members.size == 0 { return [] }
   leaves_of(members[..members.size - 1]) + members[members.size - 1].leaves()
 }

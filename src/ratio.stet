@@ -103,8 +103,6 @@ pub proof fn difference_of_equals(
 ) {
   require difference.equals(a.minus(b)), a.equals(same_a), b.equals(same_b)
   claim difference.equals(same_a.minus(same_b))
-
-  sum_of_equals(difference, a, same_a, whole(0).minus(b), whole(0).minus(same_b))
 }
 
 pub proof fn scaling_distributes(a: Ratio, b: Ratio, factor: Ratio) {

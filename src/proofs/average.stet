@@ -77,14 +77,13 @@ proof fn errors_add_up(
     gap,
   )
 
-  if results.size == 0 {
-    errors_cancel(own, count)
-    errors_cancel(carried, count)
-  } else {
+  if results.size > 0 {
     done = results.size - 1
     number = Ratio { top: done, bottom: count }
     errors_add_up(results[..done], count, value, own, carried, gap)
     one_more_error(own, done, count)
+
+    // The error that's carried grows in the same way.
     one_more_error(carried, done, count)
     one_more_result(
       (exact_sum(results[..done]), results[done].exact()),
@@ -123,7 +122,6 @@ proof fn one_more_result(
     results.1.minus(value),
     error.times(gap),
   )
-  equality_is_transitive(total, before.times(gap).plus(error.times(gap)), after.times(gap))
 }
 
 proof fn errors_split(first: Ratio, second: Ratio, done: Int, value: Ratio) {
@@ -134,11 +132,6 @@ proof fn errors_split(first: Ratio, second: Ratio, done: Int, value: Ratio) {
   (total, truth) = (first.plus(second), whole(done).times(value))
   ratio.differences_add_up(first, second, truth, value)
   ratio.equal_differences(whole(done + 1).times(value), truth.plus(value), total)
-  equality_is_transitive(
-    total.minus(whole(done + 1).times(value)),
-    total.minus(truth.plus(value)),
-    first.minus(truth).plus(second.minus(value)),
-  )
 }
 
 // All the results together are off by less than one gap, so their average is off by less than
@@ -159,9 +152,10 @@ pub proof fn results_average_out(
   errors_cancel(own, count)
   errors_cancel(carried, count)
   errors = total_error(own, count, count).minus(total_error(carried, count, count))
+
+  // Both totals are from 0 to 1, so they're less than 1 apart.
   prove errors.abs().is_below(whole(1))
   ratio.scaling_keeps_order(errors.abs(), whole(1), gap)
-  prove errors.times(gap).abs().is_below(gap)
   ratio.equals_are_as_small(
     exact_sum(results).minus(whole(count).times(value)),
     errors.times(gap),
@@ -194,7 +188,6 @@ proof fn sides_are_off_by(below: Ratio, above: Ratio, chance: Ratio, value: Rati
   }
 
   gap = above.minus(below)
-  prove above.equals(below.plus(gap))
   error_in_steps(below, above, chance, value, gap)
 }
 
@@ -258,7 +251,6 @@ proof fn errors_subtract(
 
   (earlier, later) =
     (rounded.0.minus(exact.0), rounded.0.plus(rounded.1).minus(exact.0.plus(exact.1)))
-  ratio.differences_add_up(rounded.0, rounded.1, exact.0, exact.1)
   ratio.subtracting_undoes_adding(later, earlier, rounded.1.minus(exact.1))
   ratio.difference_of_equals(
     rounded.1.minus(exact.1),
@@ -268,11 +260,6 @@ proof fn errors_subtract(
     before.times(step),
   )
   ratio.scaling_distributes(after, before, step)
-  equality_is_transitive(
-    rounded.1.minus(exact.1),
-    after.times(step).minus(before.times(step)),
-    after.minus(before).times(step),
-  )
 }
 
 proof fn total_is_off_by(results: [Fraction], values: [Fraction], grid: EvenGrid, number: Ratio) {
@@ -315,25 +302,11 @@ proof fn only_one_step_fits(total: Ratio, truth: Ratio, start: Ratio, step: Rati
     if total.equals(start.plus(whole(n.value).times(step))) { is_off_by(total, truth, error, step) }
   } by {
     steps = whole(n.value).minus(position)
-    distance_in_steps(total, truth, start, step, n.value)
     equal_drifts_fit_alike(total.minus(truth), steps.times(step), step, number)
     ratio.scaling_keeps_order(whole(0).minus(number), steps, step)
     ratio.scaling_keeps_order(steps, whole(1).minus(number), step)
     only_one_whole_fits(n.value, position, number)
   }
-}
-
-proof fn distance_in_steps(total: Ratio, truth: Ratio, start: Ratio, step: Ratio, n: Int) {
-  require whole(0).is_below(step), total.equals(start.plus(whole(n).times(step)))
-  claim is_off_by(total, truth, whole(n).minus(in_steps(truth.minus(start), step)), step)
-
-  point = start.plus(whole(n).times(step))
-  ratio.equal_differences(total, point, truth)
-  equality_is_transitive(
-    total.minus(truth),
-    point.minus(truth),
-    whole(n).minus(in_steps(truth.minus(start), step)).times(step),
-  )
 }
 
 proof fn only_one_whole_fits(n: Int, position: Ratio, number: Ratio) {
@@ -346,5 +319,7 @@ proof fn only_one_whole_fits(n: Int, position: Ratio, number: Ratio) {
 
   up = n - position.top.floor_div(position.bottom)
   prove error == whole(up).minus(fractional_part(position))
+
+  // An error of less than 1 leaves only the whole numbers on each side of the position.
   prove 0 <= up <= 1
 }

@@ -117,9 +117,7 @@ pub proof fn steps_add_up(values: [Fraction], origin: Ratio, step: Ratio) {
   require every value in values { is_on_step(value.exact(), origin, step) }
   claim is_on_step(fraction.exact_sum(values), whole(values.size).times(origin), step)
 
-  if values.size == 0 {
-    whole_position_is_on_step(whole(0), Whole { value: 0 }, whole(0).times(origin), step)
-  } else {
+  if values.size > 0 {
     last = values.size - 1
     steps_add_up(values[..last], origin, step)
     two_steps_add_up(fraction.exact_sum(values[..last]), values[last].exact(), last, origin, step)
@@ -140,13 +138,11 @@ proof fn two_steps_add_up(first: Ratio, second: Ratio, count: Int, origin: Ratio
   } by {
     points = (start.plus(whole(m.value).times(step)), origin.plus(whole(n.value).times(step)))
     position = Whole { value: m.value + n.value }
-    ratio.sum_of_equals(first.plus(second), first, points.0, second, points.1)
     ratio.equality_is_transitive(
       first.plus(second),
       points.0.plus(points.1),
       next_start.plus(whole(position.value).times(step)),
     )
-    whole_position_is_on_step(first.plus(second), position, next_start, step)
   }
 }
 

@@ -25,14 +25,11 @@ proof fn paying_keeps_bounds(
   claim if is_up { share.top != 0 }
 
   (low, high) = (threshold.low(), threshold.high())
-  prove low.is_below(high)
   share_is_under_a_step(before, share, due)
   if is_up {
-    ratio.equal_differences(due, before.plus(share), whole(1))
     ratio.equality_is_transitive(after, due.minus(whole(1)), before.plus(share).minus(whole(1)))
     order_is_transitive(after, due.minus(whole(1)), before)
     order_is_transitive(high, due, after.plus(whole(1)))
-    order_is_transitive(before, high, due)
   } else {
     order_is_transitive(high, before.plus(whole(1)), after.plus(whole(1)))
   }
@@ -88,8 +85,6 @@ internal proof fn error_in_steps(
   prove below.plus(share.times(step)).equals(value)
 
   if share.top != 0 {
-    ratio.equal_differences(above, below.plus(step), value)
-    ratio.equal_differences(value, below.plus(share.times(step)), below.plus(step))
     ratio.equality_is_transitive(
       above.minus(value),
       below.plus(step).minus(below.plus(share.times(step))),
@@ -114,10 +109,6 @@ proof fn same_threshold_is_near(threshold: Threshold, first: Ratio, second: Rati
     threshold.is_between(second, second.plus(whole(1)))
   claim whole(0).minus(first.times(step)).is_near(whole(0).minus(second.times(step)), step)
 
-  (low, high) = (threshold.low(), threshold.high())
-  prove low.is_below(high)
-  order_is_transitive(first, low, high)
-  order_is_transitive(first, high, second.plus(whole(1)))
   under_a_step_ahead(first, second, step)
   under_a_step_ahead(second, first, step)
 }
@@ -258,8 +249,6 @@ proof fn Sequence.drift_fits_threshold(self) {
   prove every number: Ratio {
     if @threshold.allows(number) { is_drift_for(@exact_drift(), @grid.step.exact(), number) }
   } by {
-    order_is_transitive(@owed.exact(), @threshold.low(), number)
-    order_is_transitive(number, @threshold.high(), @owed.exact().plus(whole(1)))
     owing_is_drift(@owed.exact(), @grid.step.exact(), number)
   }
 }
@@ -268,17 +257,12 @@ proof fn owing_is_drift(owed: Ratio, step: Ratio, number: Ratio) {
   require whole(0).is_below(step), owed.is_at_most(number), number.is_below(owed.plus(whole(1)))
   claim is_drift_for(whole(0).minus(owed.times(step)), step, number)
 
-  ratio.scaling_keeps_order(whole(0).minus(number), whole(0).minus(owed), step)
   ratio.scaling_keeps_order(whole(0).minus(owed), whole(1).minus(number), step)
 }
 
 internal proof fn equal_drifts_fit_alike(drift: Ratio, same: Ratio, step: Ratio, number: Ratio) {
   require drift.equals(same), is_drift_for(drift, step, number)
   claim is_drift_for(same, step, number)
-
-  (least, limit) = (whole(0).minus(number).times(step), whole(1).minus(number).times(step))
-  ratio.equals_compare_alike(drift, same, least, least)
-  ratio.equals_compare_alike(drift, same, limit, limit)
 }
 
 internal proof fn choice_is_added(
@@ -307,7 +291,6 @@ internal proof fn choice_is_added(
     totals = (exact_sum(results), rounded.exact())
     changes_add_up(whole(0), before.exact_drift(), after.exact_drift(), exact, totals)
     drift = exact_sum(results + [rounded]).minus(exact_sum(values + [value]))
-    prove after.exact_drift().equals(drift)
     equal_drifts_fit_alike(after.exact_drift(), drift, after.grid.step.exact(), number)
   }
 }
