@@ -75,19 +75,37 @@ which has handled 100,000 levels, and panics if it runs out of stack.
 For every grid, value and string of bits, of each call that returns:
 - A value on the grid never changes, and any other becomes the grid value just below or just above.
 - The odds that `neighbors` reports average out to exactly the value.
+- **The bits decide the side, with those odds.** Read them as the binary digits of a number from 0
+  to 1. `grid.round` goes up just when that number is below `chance_up`. In a sequence, a list or a
+  tree, that one number fixes every result, and a `Sequence` keeps it when its bits run out.
+- **Rounding doesn't drift.** Round a value once for each of the 2^n strings of n bits, each followed
+  by zeros. The results' average is less than 1/2^n of the gap between its neighbors from the value,
+  whether it's alone, in a list or in a tree. proved.stet says so of real calls for n up to 48, as
+  many as a list holds, by a lemma that has no limit. A stream is covered by the list, which calls
+  `sequence.round` on each value in turn.
 - A sequence's running total is less than a step from the true one. In a list, so is the total of
   every run, and in nested groups, so is every subtotal and the grand total.
+- A tree keeps its shape, and `Nested.group_of` keeps its values in order.
 - A call fails with `OutOfRange` only for a value beyond the grid, and never succeeds for one.
 - On a grid through 0, a list whose total is a whole number of steps keeps exactly that total.
   Rounding to a float never flips a sign.
+- A `ByteBits` gives its bytes' bits in order. A `random.Rng` uses one of its numbers for each bit,
+  and gives a 1 just when that's in the upper half of their range.
 - Adding, subtracting, multiplying, dividing and comparing fractions is exact.
 
-Two facts that those proofs use are checked on every call: that a common divisor divides, and that a
-listed grid's values have been sorted.
+Where those proofs stop:
+- That your bits are fair and independent is assumed, and so are the claims of `big` and `random`.
+- The claims about bits cover a source that says which number it spells, as `ByteBits` and
+  `random.Rng` do. Your own source runs the same code, but they say nothing of it unless you give it
+  a `spec fn spells` (src/bits.stet).
+- Two facts are checked on every call, and not proved: that a common divisor divides, and that a
+  listed grid's values have been sorted.
 
 ## What's only tested
-- **That results come up with those odds,** alone, in sequences and in groups. The tests try every
-  string of up to 40 bits, and add up each result's chance exactly. That your bits are fair is assumed.
+- **That a call returns,** and takes two bits a value at most on average. The tests try every string
+  of bits, to a length of at least 40, and add up each result's chance exactly. That checks the odds
+  a second time, including those whose denominators take hundreds of bits.
+- That values which are rounded alone, one after another, never share a bit.
 - That the four ready-made formats match the standard ones, and which value and side `OutOfRange` names.
 - That fractions are in lowest terms, which `==` relies on, and their conversions to and from text
   and floats.
