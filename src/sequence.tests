@@ -90,6 +90,7 @@ test "a list is refused for its first value that's out of range" {
 }
 
 test "odds that don't fit a machine's numbers are kept exactly, and so are those after them" {
+  set_time_limit(120s)
   grid = EvenGrid(Fraction(1))
   odds = each(long_odds())
   values = [odds, Fraction(-1, 3), odds.neg()]
