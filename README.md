@@ -86,7 +86,8 @@ For every grid, value and string of bits, of each call that returns:
 - A sequence's running total is less than a step from the true one. In a list, so is the total of
   every run, and in nested groups, so is every subtotal and the grand total.
 - A tree keeps its shape, and `Nested.group_of` keeps its values in order.
-- A call fails with `OutOfRange` only for a value beyond the grid, and never succeeds for one.
+- A call never succeeds for a value beyond the grid. `OutOfRange` names one of the call's values,
+  which is past every grid value on the side that it says.
 - On a grid through 0, a list whose total is a whole number of steps keeps exactly that total.
   Rounding to a float never flips a sign.
 - A `ByteBits` gives its bytes' bits in order. A `random.Rng` uses one of its numbers for each bit,
@@ -106,6 +107,7 @@ Where those proofs stop:
   of bits, to a length of at least 40, and add up each result's chance exactly. That checks the odds
   a second time, including those whose denominators take hundreds of bits.
 - That values which are rounded alone, one after another, never share a bit.
-- That the four ready-made formats match the standard ones, and which value and side `OutOfRange` names.
+- That the four ready-made formats match the standard ones.
+- That the value which a list or a tree is refused for is its first that's out of range.
 - That fractions are in lowest terms, which `==` relies on, and their conversions to and from text
   and floats.

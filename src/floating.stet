@@ -72,6 +72,7 @@ pub FloatGrid is Grid {
 fn FloatGrid.check_range(self, value: Fraction, exponent: Int) fails OutOfRange {
   proved require @is_exponent_for(value.exact().abs(), exponent)
   claim succeeds == value.exact().abs().is_at_most(@exact_largest())
+  claim if fails OutOfRange(problem) { @rightly_refuses(value, problem) }
 
   if exponent < @max_exponent {
     proof @lower_exponents_are_in_range(value.exact().abs(), exponent)
@@ -79,6 +80,7 @@ fn FloatGrid.check_range(self, value: Fraction, exponent: Int) fails OutOfRange 
   }
 
   if value.abs().compare(@largest()) > 0 {
+    proof @has_nothing_beyond(value.exact())
     fail if value.is_negative() { :too_low(value) } else { :too_high(value) }
   }
 }

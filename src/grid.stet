@@ -16,6 +16,7 @@ pub trait Grid {
   // Returns the nearest allowed value on each side, and the odds between them.
   neighbors(self, value: Fraction) -> Neighbors fails OutOfRange
     claim fails == not @covers(value.exact())
+    claim if fails OutOfRange(problem) { @rightly_refuses(value, problem) }
     claim if succeeds { result.surround(value.exact()) }
     claim if succeeds { @has(result.below.exact()) and @has(result.above.exact()) }
     claim if succeeds {
@@ -30,6 +31,7 @@ pub trait Grid {
 pub fn Grid.round<B: BitSource>(self, value: Fraction, edit bits: B) -> Fraction
     fails OutOfRange | B.Failure {
   claim (fails OutOfRange) == not @covers(value.exact())
+  claim if fails OutOfRange(problem) { @rightly_refuses(value, problem) }
   claim if succeeds { @rounds_to(value.exact(), result.exact()) }
   claim if succeeds and @has(value.exact()) { result.exact().equals(value.exact()) }
 
@@ -52,6 +54,19 @@ pub spec fn Grid.rounds_to(self, value: Ratio, rounded: Ratio) -> Bool {
     if @has(point) {
       not (value.is_at_most(point) and point.is_below(rounded))
         and not (rounded.is_below(point) and point.is_at_most(value))
+    }
+  }
+}
+
+// Whether a refusal names this value, and it's past every grid value on the side that's named. This
+// doesn't use `covers`, so it would catch a grid that misstates its own ends.
+pub spec fn Grid.rightly_refuses(self, value: Fraction, problem: OutOfRange) -> Bool {
+  match problem {
+    :too_low(named) => named == value and every point: Ratio {
+      if @has(point) { value.exact().is_below(point) }
+    }
+    :too_high(named) => named == value and every point: Ratio {
+      if @has(point) { point.is_below(value.exact()) }
     }
   }
 }

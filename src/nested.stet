@@ -54,6 +54,7 @@ pub fn Nested.round<B: BitSource>(self, grid: EvenGrid, edit bits: B) -> Nested
     fails OutOfRange | B.Failure {
   claim if succeeds { result.is_rounding_of(self, grid) and @is_covered_by(grid) }
   claim if fails OutOfRange(_) { not @is_covered_by(grid) }
+  claim if fails OutOfRange(problem) { @is_rightly_refused_by(grid, problem) }
 
   // Each value gets the result that it would in a list, and so has the same odds.
   claim if succeeds {
@@ -79,6 +80,7 @@ fn Nested.round_in<B: BitSource>(
 
   claim if succeeds { result.is_rounding_of(self, grid) and @is_covered_by(grid) }
   claim if fails OutOfRange(_) { not @is_covered_by(grid) }
+  claim if fails OutOfRange(problem) { @is_rightly_refused_by(grid, problem) }
   claim if succeeds {
     sequence.continues(old sequence, @exact_total(), result.exact_total())
   }
@@ -164,6 +166,13 @@ pub spec fn Nested.is_covered_by(self, grid: EvenGrid) -> Bool {
   match self {
     :value(value) => grid.covers(value.exact())
     :group(members) => every member in members { member.is_covered_by(grid) }
+  }
+}
+
+pub spec fn Nested.is_rightly_refused_by(self, grid: EvenGrid, problem: OutOfRange) -> Bool {
+  match self {
+    :value(value) => grid.rightly_refuses(value, problem)
+    :group(members) => any member in members { member.is_rightly_refused_by(grid, problem) }
   }
 }
 

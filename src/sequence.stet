@@ -29,6 +29,7 @@ pub fn Sequence.new(take grid: EvenGrid) -> Sequence {
 pub fn Sequence.round<B: BitSource>(edit self, value: Fraction, edit bits: B) -> Fraction
     fails OutOfRange | B.Failure {
   claim (fails OutOfRange) == not @grid.covers(value.exact())
+  claim if fails OutOfRange(problem) { @grid.rightly_refuses(value, problem) }
   claim if succeeds { @grid.rounds_to(value.exact(), result.exact()) }
   claim if succeeds and @grid.has(value.exact()) { result.exact().equals(value.exact()) }
   claim if succeeds { @continues(old self, value.exact(), result.exact()) }
@@ -60,8 +61,10 @@ pub fn Sequence.round_all<B: BitSource>(
   values: [Fraction],
   edit bits: B,
 ) -> List<Fraction> fails OutOfRange | B.Failure {
-  claim if fails OutOfRange(_) {
-    any value in values { not grid.covers(value.exact()) }
+  claim if fails OutOfRange(problem) {
+    any value in values {
+      not grid.covers(value.exact()) and grid.rightly_refuses(value, problem)
+    }
   }
 
   claim if succeeds { result.size == values.size }

@@ -51,7 +51,13 @@ proof fn order_follows_position(
   ratio.equals_compare_alike(point, first, other, second)
 }
 
-proof fn nothing_is_between_steps(n: Int, below: Ratio, above: Ratio, origin: Ratio, step: Ratio) {
+internal proof fn nothing_is_between_steps(
+  n: Int,
+  below: Ratio,
+  above: Ratio,
+  origin: Ratio,
+  step: Ratio,
+) {
   require whole(0).is_below(step)
   require is_at(below, whole(n), origin, step), is_at(above, whole(n + 1), origin, step)
   claim is_on_step(below, origin, step) and is_on_step(above, origin, step)

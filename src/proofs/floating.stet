@@ -69,6 +69,41 @@ proof fn FloatGrid.lower_exponents_are_in_range(self, magnitude: Ratio, exponent
   ratio.subtracting_reverses_order(power(@radix, @max_exponent - @digits + 1), top, past_end)
 }
 
+// A value that's past `exact_largest` is past everything that the format can write.
+proof fn FloatGrid.has_nothing_beyond(self, value: Ratio) {
+  require @exact_largest().is_below(value.abs())
+  claim every point: Ratio {
+    if @has(point) {
+      if value.top < 0 { value.is_below(point) } else { point.is_below(value) }
+    }
+  }
+
+  prove every point: Ratio {
+    every exponent in Int(@min_exponent)..@max_exponent + 1 {
+      if @can_write(point, exponent) { point.abs().is_below(value.abs()) }
+    }
+  } by {
+    if exponent < @max_exponent {
+      @lower_exponents_are_in_range(point.abs(), exponent)
+    } else {
+      (step, next) = (power(@radix, exponent - @digits + 1), power(@radix, exponent + 1))
+      powers_divide(@radix, exponent - @digits + 1, exponent + 1)
+      lower_steps_are_a_step_less(point, next, big.power(@radix, @digits), step)
+    }
+
+    order_is_transitive(point.abs(), @exact_largest(), value.abs())
+  }
+}
+
+proof fn lower_steps_are_a_step_less(point: Ratio, limit: Ratio, count: Int, step: Ratio) {
+  require whole(0).is_below(step), limit.equals(whole(count).times(step))
+  require is_on_step(point, whole(0), step), point.abs().is_below(limit)
+  claim point.abs().is_at_most(limit.minus(step))
+
+  even.nothing_is_between_steps(count - 1, limit.minus(step), limit, whole(0), step)
+  even.nothing_is_between_steps(-count, whole(0).minus(limit), step.minus(limit), whole(0), step)
+}
+
 // What `neighbors_by_step` claims, for the steps of one exponent.
 spec fn FloatGrid.are_step_neighbors(
   self,
