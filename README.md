@@ -90,8 +90,8 @@ For every grid, value and string of bits, of each call that returns:
   which is past every grid value on the side that it says.
 - On a grid through 0, a list whose total is a whole number of steps keeps exactly that total.
   Rounding to a float never flips a sign.
-- A `ByteBits` gives its bytes' bits in order. A `random.Rng` uses one of its numbers for each bit,
-  and gives a 1 just when that's in the upper half of their range.
+- A `ByteBits` gives its bytes' bits in order, and only runs out after the last. A `random.Rng` uses
+  one of its numbers for each bit, and gives a 1 just when that's in the upper half of their range.
 - Adding, subtracting, multiplying, dividing and comparing fractions is exact.
 
 Where those proofs stop:

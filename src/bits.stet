@@ -107,6 +107,7 @@ OutOfBits is Shown {
 
 pub fn ByteBits.new(bytes: [u8]) -> ByteBits {
   claim every number: Ratio { result.spells(number) == has_digits(number, bytes, 0) }
+  claim result.bytes == bytes and result.used == 0
 
   ByteBits { bytes, used: 0 }
 }
@@ -125,6 +126,10 @@ pub ByteBits is BitSource {
   spec fn spells(self, number: Ratio) -> Bool { has_digits(number, @bytes, @used) }
 
   fn next_bit(edit self) -> Bool fails OutOfBits {
+    // It only runs out once it has given every bit.
+    claim fails == (old @used >= 8 * @bytes.size)
+    claim @bytes == old @bytes and @used == old @used + if succeeds { 1 } else { 0 }
+
     byte = @bytes.get(@used / 8) else fail OutOfBits {}
     bit = (byte >> (7 - @used % 8)) & 1
     @used += 1
