@@ -4,7 +4,9 @@
 // that take a ByteBits hold for every string of bits, fair or not.
 
 import ./src/bits { BitSource, ByteBits }
-import ./src/even { EvenGrid, is_on_step, near_steps_are_equal, steps_add_up }
+import ./src/even {
+  EvenGrid, any_step_is_an_origin, is_on_step, near_steps_are_equal, steps_add_up,
+}
 import ./src/floating { FloatGrid }
 import ./src/fraction { Fraction, exact_sum }
 import ./src/grid { Grid, OutOfRange }
@@ -15,18 +17,29 @@ import ./src/proofs/average {
 import ./src/ratio { Ratio, whole }
 import ./src/sequence { Sequence }
 
-// Splitting a bill never loses or invents a cent: if the shares add up to a whole number of steps,
-// the rounded shares add up to just the same.
-pub fn split_bill(shares: [Fraction], step: Fraction, edit bits: ByteBits) -> List<Fraction> {
-  claim if succeeds and is_on_step(exact_sum(shares), whole(0), step.exact()) {
-    exact_sum(result).equals(exact_sum(shares))
+// Splitting a bill never loses or invents a cent: if a grid's steps pass through 0, and the shares
+// add up to a whole number of them, the rounded shares add up to just the same.
+pub fn split_bill(shares: [Fraction], grid: EvenGrid, edit bits: ByteBits) -> List<Fraction> {
+  spec origin = grid.origin.exact()
+  spec step = grid.step.exact()
+  spec adds_up =
+    is_on_step(whole(0), origin, step) and is_on_step(exact_sum(shares), whole(0), step)
+
+  claim if succeeds {
+    every share in result { grid.has(share.exact()) }
   }
 
-  rounded = Sequence.round_all(EvenGrid(step, Fraction.zero()), shares, edit bits)
-  prove exact_sum(rounded[0..rounded.size]).is_near(exact_sum(shares[0..shares.size]), step.exact())
-  proof if is_on_step(exact_sum(shares), whole(0), step.exact()) {
-    steps_add_up(rounded, whole(0), step.exact())
-    near_steps_are_equal(exact_sum(rounded), exact_sum(shares), step.exact())
+  claim if succeeds and adds_up { exact_sum(result).equals(exact_sum(shares)) }
+
+  rounded = Sequence.round_all(grid, shares, edit bits)
+  prove exact_sum(rounded[0..rounded.size]).is_near(exact_sum(shares[0..shares.size]), step)
+  proof if adds_up {
+    prove every share in rounded { is_on_step(share.exact(), whole(0), step) } by {
+      any_step_is_an_origin(share.exact(), whole(0), origin, step)
+    }
+
+    steps_add_up(rounded, whole(0), step)
+    near_steps_are_equal(exact_sum(rounded), exact_sum(shares), step)
   }
 
   rounded
@@ -34,6 +47,7 @@ pub fn split_bill(shares: [Fraction], step: Fraction, edit bits: ByteBits) -> Li
 
 // However tiny a value is, rounding it to a float never turns a gain into a loss, or the reverse.
 pub fn round_to_float(grid: FloatGrid, value: Fraction, edit bits: ByteBits) -> Fraction {
+  claim if succeeds { grid.has(result.exact()) }
   claim if succeeds and value.exact().top >= 0 { result.exact().top >= 0 }
   claim if succeeds and value.exact().top <= 0 { result.exact().top <= 0 }
 

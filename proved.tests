@@ -19,3 +19,10 @@ test "and each third in a tree" {
   results = round_in_tree_every_way(EvenGrid(Fraction(1)), tree, at, 10)
   expect Fraction.sum(results) == Fraction(ups)
 }
+
+test "a bill adds up on a grid that has ends, and whose origin isn't 0" (byte: u8) {
+  grid = EvenGrid(Fraction(5), origin: Fraction(20), lowest: Fraction(10), highest: Fraction(50))
+  var bits = ByteBits([byte, 0])
+  shares = split_bill(List.filled(3, Fraction(100, 3)), grid, edit bits)
+  expect shares.sorted_by(share => "{share}") == [Fraction(30), Fraction(35), Fraction(35)]
+}

@@ -119,6 +119,22 @@ internal proof fn coarse_steps_are_fine_steps(
   }
 }
 
+pub proof fn any_step_is_an_origin(point: Ratio, start: Ratio, origin: Ratio, step: Ratio) {
+  require is_on_step(point, origin, step), is_on_step(start, origin, step)
+  claim is_on_step(point, start, step)
+
+  prove every m: Whole {
+    every n: Whole {
+      if is_at(point, whole(m.value), origin, step) and is_at(start, whole(n.value), origin, step) {
+        is_on_step(point, start, step)
+      }
+    }
+  } by {
+    prove is_at(point, whole(m.value - n.value), start, step)
+    whole_position_is_on_step(point, Whole { value: m.value - n.value }, start, step)
+  }
+}
+
 pub proof fn steps_add_up(values: [Fraction], origin: Ratio, step: Ratio) {
   require every value in values { is_on_step(value.exact(), origin, step) }
   claim is_on_step(fraction.exact_sum(values), whole(values.size).times(origin), step)
