@@ -52,8 +52,9 @@ The last three take an `EvenGrid`. A value beyond the grid fails with `OutOfRang
 `:too_low(value)` or `:too_high(value)`.
 
 Coordinated results share one random number, so they aren't independent: a row of halves alternates
-up and down. Each is unbiased as long as its value wasn't chosen by looking at earlier results. The
-totals stay close either way.
+up and down. Each is unbiased as long as its value doesn't depend on earlier results. Interest on a
+rounded balance does, so use `grid.round` there if the average matters most. A sequence's totals
+stay close either way.
 
 ## Fractions and bits
 A `Fraction` is exact, and of any size. Make one with `Fraction(1, 3)`, `Fraction.parse("0.125")`,
@@ -68,8 +69,19 @@ even odds of 1/3 are exact. It follows that:
   needs the same value and the further bytes.
 - A source that isn't random could go on forever, by spelling out the odds themselves: 0101… for 1/3.
 
-A value takes a microsecond or two, and longer on a very long list. Groups are walked by recursion,
-which has handled 100,000 levels, and panics if it runs out of stack.
+## Limits
+A value of ordinary size takes a microsecond or two. These cost more, so limit them if they come
+from outside:
+- **Unrelated denominators in one sequence, list or tree.** Its exact total needs their least common
+  multiple, so the time grows with the square of their count. With random 9-digit ones, 10,000
+  values take half a second, and 40,000 take six. Decimals and floats share theirs, and stay fast.
+- **A float grid whose steps take many digits to write,** near the value or at the end that it's
+  past. A million decimal digits take some 30 ms a value, and two billion in effect hang, even for a
+  value that's on the grid or beyond it. A wide range of exponents costs nothing, unless you ask for
+  `largest()`.
+- **Bytes that spell out the odds.** The time grows with the square of their size: 40 KB take 5 s.
+- **Deep groups.** They're walked by recursion, which has handled 100,000 levels, and ran out of
+  stack and panicked at 300,000.
 
 ## What's proved
 For every grid, value and string of bits, of each call that returns:
@@ -78,11 +90,11 @@ For every grid, value and string of bits, of each call that returns:
 - **The bits decide the side, with those odds.** Read them as the binary digits of a number from 0
   to 1. `grid.round` goes up just when that number is below `chance_up`. In a sequence, a list or a
   tree, that one number fixes every result, and a `Sequence` keeps it when its bits run out.
-- **Rounding doesn't drift.** Round a value once for each of the 2^n strings of n bits, each followed
-  by zeros. The results' average is less than 1/2^n of the gap between its neighbors from the value,
-  whether it's alone, in a list or in a tree. proved.stet says so of real calls for n up to 48, as
-  many as a list holds, by a lemma that has no limit. A stream is covered by the list, which calls
-  `sequence.round` on each value in turn.
+- **Rounding doesn't drift.** Round a value once for each of the 2^n strings of n bits, each
+  followed by zeros. The results' average is less than 1/2^n of the gap between its neighbors from
+  the value, whether it's alone, in a list or in a tree. proved.stet says so of real calls for n up
+  to 48, as many as a list holds, by a lemma that has no limit. A stream whose values don't depend
+  on its results is covered by the list, which calls `sequence.round` on each value in turn.
 - A sequence's running total is less than a step from the true one. In a list, so is the total of
   every run, and in nested groups, so is every subtotal and the grand total.
 - A tree keeps its shape, and `Nested.group_of` keeps its values in order.

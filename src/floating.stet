@@ -68,7 +68,8 @@ pub FloatGrid is Grid {
   }
 }
 
-// Only a value near an end pays for working out where that is, so a wide range costs nothing.
+// Only a value near an end or past it pays for working out where that is, so a wide range costs
+// nothing.
 fn FloatGrid.check_range(self, value: Fraction, exponent: Int) fails OutOfRange {
   proved require @is_exponent_for(value.exact().abs(), exponent)
   claim succeeds == value.exact().abs().is_at_most(@exact_largest())

@@ -59,7 +59,7 @@ pub fn Fraction.from_integers(numerator: Integer, denominator: Integer) -> Fract
   }
 }
 
-// Returns `base` to a power, which may be negative.
+// Returns a positive `base` to a power, which may be negative.
 pub fn Fraction.power(base: Int, exponent: Int) -> Fraction {
   require base > 0, -Size.largest() <= exponent <= Size.largest()
   claim result.exact() == ratio.power(base, exponent)

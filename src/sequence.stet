@@ -26,6 +26,7 @@ pub fn Sequence.new(take grid: EvenGrid) -> Sequence {
 
 // Rounds the next value. If that fails, the value isn't counted, and the sequence can carry on. If
 // it was `bits` that failed, pass the same value again with more of them, and there's no bias.
+// A value that depends on earlier results can be biased, though the total stays close.
 pub fn Sequence.round<B: BitSource>(edit self, value: Fraction, edit bits: B) -> Fraction
     fails OutOfRange | B.Failure {
   claim (fails OutOfRange) == not @grid.covers(value.exact())

@@ -48,6 +48,13 @@ test "a value that's out of range isn't counted, and the total may pass the grid
   expect sequence.round(Fraction(3, 4), edit bits) == Fraction(1)
 }
 
+test "a value that depends on an earlier result gives up its odds to keep the total" (byte: u8) {
+  var sequence = Sequence(EvenGrid(Fraction(1))), bits = ByteBits([byte])
+  first = sequence.round(Fraction(1, 2), edit bits)
+  expect sequence.round(first.div(Fraction(2)), edit bits) == Fraction(0)
+  expect sequence.drift() == if byte < 128 { Fraction(0) } else { Fraction(-1, 2) }
+}
+
 test "running out of bits changes no result, once more arrive" (rest: u8) {
   grid = EvenGrid(Fraction(1))
   var interrupted = Sequence(grid), first = ByteBits([0b0101_0101]), second = ByteBits([rest, 0])
