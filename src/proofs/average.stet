@@ -150,6 +150,8 @@ pub proof fn results_average_out(
   count = results.size
   errors_add_up(results, count, value, own, carried, gap)
   errors_cancel(own, count)
+
+  // The errors that are carried cancel in the same way.
   errors_cancel(carried, count)
   errors = total_error(own, count, count).minus(total_error(carried, count, count))
 
