@@ -1,36 +1,44 @@
 # Notes
 
 ## Open questions
-- **May a sequence's value depend on its earlier results,** as interest on a rounded balance does?
-  SPEC.md promises the right average and close totals, and then no method can give both. Round 1/2,
-  and then half of that result, to whole numbers: to keep the total close, the second is always 0,
-  though its value averages 1/4. We keep the total. `grid.round` keeps the average instead.
-- **Must a sequence stay fast on any denominators?** We keep its drift exact, so the time grows with
-  the square of the count of unrelated ones (README.md, Limits). Avoiding that would take a second,
-  approximate arithmetic that falls back on this one.
-- **Should there be limits on a tree's depth or a float grid's size?** SPEC.md gives none, so we
-  refuse nothing, and an extreme one panics or hangs (README.md, Limits). Either could be an error.
-- **Which totals does "coordinated" cover?** SPEC.md names running totals and subtotals. We keep the
-  stronger promise that every run of consecutive values is within a step. That takes one random
-  threshold for a whole sequence, so its values aren't independent: a row of halves alternates.
-- **Do a grid's ends limit totals too?** We say no. They limit each value, and a total may pass them.
+None.
 
 ## Rules that must always hold
-1. A value that's on the grid never changes.
-2. Any other value becomes the grid value just below it or the one just above it.
+1. A value that's on the grid never changes, and nor does such a cell of a table.
+2. Any other value or cell becomes the grid value just below it or the one just above it.
 3. Rounding doesn't drift: with fair bits, each value's average result is exactly that value, whether
-   it's rounded alone, in a sequence or in a group. In a sequence, that's for a value that doesn't
-   depend on the earlier results.
-4. Along a sequence, the running total is always less than one step from the true one.
+   it's rounded alone, in a sequence, in a group or in a table. In a sequence, that's for a value
+   that doesn't depend on the earlier results.
+4. Along a sequence, the running total is always less than one step from the true one. In a list, so
+   is the total of every run of consecutive values.
 5. In nested groups, every subtotal and the grand total is less than one step from the true one.
 6. A value beyond the grid is reported as out of range, and never clamped. No other value is.
+7. In a rounded table, a total is the sum of its cells, and each of these is less than one step from
+   the true one, all at once and for any bits:
+   - each row's total, and its running total from the first column up to any column;
+   - each column's total, and its running total from the first row down to any row;
+   - the total of the first so many whole rows, or whole columns, and so the grand total.
 
 ## Other rules
+- A sequence keeps its total close even when a value depends on its earlier results, as interest on
+  a rounded balance does. That value's average gives way, since no method can keep both.
+- A sequence's drift stays exact, though unrelated denominators make it slow.
+- A tree's depth and a float grid's size have no limit, so an extreme one panics or hangs.
+- A grid's ends limit values, and not totals, in a table too.
 - An even grid's ends have to be on its steps. Others are refused, and not moved inward.
 - A float grid has one zero and no infinities, so anything past its largest value is out of range,
   however slightly. Its radix, digits and exponents are 32-bit numbers.
 - A listed grid may repeat a value, and may have just one. It can't be empty.
 - A list or a tree fails at its first value that's out of range, and the bits drawn so far stay used.
+- A table whose rows differ in length is refused for the first row that differs from the top one.
+  Otherwise it's refused for its first cell that's out of range, reading row by row. A refused table
+  draws no bits.
+- A table with no rows, with only empty rows or wholly on the grid comes back as it is, and draws no
+  bits.
+- The same table, grid and bits always give the same result. If the bits run out there's no partial
+  table, and the same bytes followed by more give what the longer bytes would have given at first.
+- Tables of 5,000 by 12, 12 by 5,000 and 200 by 200, with amounts of four decimals, each round to
+  cents within ten seconds.
 - A denominator or a divisor of 0 is the caller's mistake, and panics. `Fraction.parse` returns none
   for one, and for spaces and exponents such as "1e3".
 - `Fraction.power` panics unless its base is positive.
