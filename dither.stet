@@ -19,6 +19,7 @@ import ./src/listed
 import ./src/nested
 import ./src/ratio
 import ./src/sequence
+import ./src/tables
 
 pub type Fraction = fraction.Fraction
 
@@ -32,6 +33,7 @@ pub type Neighbors = grid.Neighbors
 // Rounding many values on an even grid, with their totals kept close.
 pub type Sequence = sequence.Sequence
 pub type Nested = nested.Nested
+pub type Table = tables.Table
 
 // Random bits. A `random.Rng` is a BitSource too.
 pub trait BitSource = bits.BitSource
@@ -40,6 +42,7 @@ pub type ByteBits = bits.ByteBits
 // Failures.
 pub type OutOfRange = grid.OutOfRange
 pub type BadGrid = grid.BadGrid
+pub type UnevenRow = tables.UnevenRow
 pub type OutOfBits = bits.OutOfBits
 
 // The numbers that the package's claims are written in.
