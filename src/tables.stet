@@ -1,6 +1,10 @@
-// A table of values, with its totals across and down.
+// Rounds a table of values, and keeps its totals close both across and down.
 
+import ./bits { BitSource }
+import ./even { EvenGrid }
 import ./fraction { Fraction }
+import ./grid { Grid, OutOfRange }
+import ./sweep
 
 // Rows of values, all of the same length.
 pub type Table { pub readonly rows: List<List<Fraction>> }
@@ -33,6 +37,23 @@ pub fn Table.new(take rows: List<List<Fraction>>) -> Table fails UnevenRow {
   }
 
   Table { rows }
+}
+
+// Returns the table with each cell rounded, so that these are all less than a step from the truth:
+// - the running totals along each row from the left, and down each column from the top;
+// - the total of the first so many whole rows, or whole columns, and so the grand total.
+//
+// It fails for the first cell that's out of range, reading row by row, before it draws any bits.
+pub fn Table.round<B: BitSource>(self, grid: EvenGrid, edit bits: B) -> Table
+    fails OutOfRange | B.Failure {
+  choices = @rows.map(row => row.map(value => grid.neighbors(value)))
+  chances = choices.map(row => row.map(neighbors => neighbors.chance_up))
+  ups = sweep.choose_ups(chances, @width(), gamble => gamble.play(edit bits))
+  Table {
+    rows: List.filled_by(@rows.size, i => List.filled_by(@width(), j => {
+      if ups[i][j] { choices[i][j].above } else { choices[i][j].below }
+    })),
+  }
 }
 
 // Returns each row's total, from the top down.
