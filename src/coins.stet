@@ -3,7 +3,6 @@
 
 import big { Integer }
 import ./bits { BitSource }
-import ./fraction { Fraction }
 import ./threshold { Threshold }
 
 // Every chance is a whole number out of `scale`, so that changing one never takes a gcd.
@@ -69,7 +68,7 @@ pub fn Coins.gamble_on(self, take sides: List<Side>) -> Gamble {
 // Wins with a chance of fall / (rise + fall), at which the two outcomes cancel out on average.
 pub fn Gamble.play<B: BitSource>(self, edit bits: B) -> Bool fails B.Failure {
   var threshold = Threshold()
-  threshold.is_below(Fraction.from_integers(@fall, @rise.add(@fall)), edit bits)
+  threshold.is_below_quotient(@fall, @rise.add(@fall), edit bits)
 }
 
 pub fn Coins.settle(edit self, gamble: Gamble, is_won: Bool) {

@@ -86,7 +86,8 @@ fn common_denominator(chances: [List<Fraction>]) -> Integer {
   var common = Integer.from_int(1)
   for row in chances {
     for chance in row {
-      common = common.mul(chance.mul(Fraction.from_integer(common)).denominator)
+      missing = Fraction.from_integers(common, chance.denominator).denominator
+      common = common.mul(missing)
     }
   }
 

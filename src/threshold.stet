@@ -63,25 +63,52 @@ pub fn Threshold.is_below<B: BitSource>(edit self, limit: Fraction, edit bits: B
     }
   }
 
+  @is_below_quotient(limit.numerator, limit.denominator, edit bits)
+}
+
+// The same, for a limit that needn't be in lowest terms, which take long to find for long numbers.
+pub fn Threshold.is_below_quotient<B: BitSource>(
+  edit self,
+  top: Integer,
+  bottom: Integer,
+  edit bits: B,
+) -> Bool fails B.Failure {
+  proved require bottom.value() > 0
+  spec limit = Ratio { top: top.value(), bottom: bottom.value() }
+
+  claim @is_between((old self).low(), (old self).high())
+  claim if succeeds {
+    if result { @high().is_at_most(limit) } else { limit.is_at_most(@low()) }
+  }
+
+  claim every number: Ratio {
+    if (old self).spells(old bits, number) {
+      @spells(bits, number) and if succeeds { result == number.is_below(limit) }
+    }
+  }
+
   loop {
     invariant every number: Ratio {
       if (old self).spells(old bits, number) { @spells(bits, number) }
     }
 
-    if @known_below(limit) is some(answer) { return answer }
+    if @known_below(top, bottom) is some(answer) { return answer }
     @add_digit(bits.next_bit())
   }
 }
 
-// Returns none if the digits so far don't settle whether the number is below `limit`.
-fn Threshold.known_below(self, limit: Fraction) -> Bool? {
-  claim (result == true) == @high().is_at_most(limit.exact())
-  claim (result == false) == limit.exact().is_at_most(@low())
+// Returns none if the digits so far don't settle whether the number is below `top / bottom`.
+fn Threshold.known_below(self, top: Integer, bottom: Integer) -> Bool? {
+  proved require bottom.value() > 0
+  spec limit = Ratio { top: top.value(), bottom: bottom.value() }
 
-  scaled_limit = limit.numerator.mul(@scale)
-  scaled_low = @digits.mul(limit.denominator)
+  claim (result == true) == @high().is_at_most(limit)
+  claim (result == false) == limit.is_at_most(@low())
+
+  scaled_limit = top.mul(@scale)
+  scaled_low = @digits.mul(bottom)
   if scaled_limit.compare(scaled_low) <= 0 { return false }
-  if scaled_low.add(limit.denominator).compare(scaled_limit) <= 0 { return true }
+  if scaled_low.add(bottom).compare(scaled_limit) <= 0 { return true }
   none
 }
 

@@ -22,6 +22,11 @@ fn main() {
 
     round_amounts("sparse", height, width, (i, j) => if (i + j) % 11 < 2 { -i * j } else { 100 })
   }
+
+  // Each row has a denominator of its own, so the columns' totals have very long ones.
+  rates =
+    List.filled_by(1_000, i => List.filled_by(12, j => Fraction(7919 * (i + j), 999_000_000 + i)))
+  round_and_check("1000 by 12, unrelated denominators", Table(rates))
 }
 
 // `amount` gives the cell in a row and a column, counting from 1, in ten-thousandths.
