@@ -5,9 +5,10 @@
 // changes no node's balance, so a link that closes one starts a gamble, which breaks it by landing
 // a coin.
 
-import ./coins { Coins, Gamble, Side }
+import ./coins { Coins, Side }
 
-pub type Forest { nodes: List<Node> = [] }
+// `lifted` has the links of the latest connection, with their nodes, while a gamble may land some.
+pub type Forest { nodes: List<Node> = [], lifted: List<(Size, Link)> = [] }
 
 // `link` leads toward the root of the node's tree. `degree` also counts the links that lead here.
 type Node { link: Link? = none, degree: Int = 0 }
@@ -28,30 +29,29 @@ pub fn Forest.add_leaf(edit self, parent: Size, side: Side, coins: Coins) -> Siz
   leaf
 }
 
-// Links two nodes by a spinning coin. Each node that already has several links must be balanced:
-// the chances that lead out of it add up to a whole number.
-pub fn Forest.connect<E>(
+// Links two nodes by a spinning coin. If that closes a cycle, this returns its sides, and one of
+// their coins has to land before the next call. Each node that already has several links must be
+// balanced: the chances that lead out of it add up to a whole number.
+pub fn Forest.connect(
   edit self,
   from: Size,
   to: Size,
   side: Side,
   edit coins: Coins,
-  play: fn(Gamble) -> Bool fails E,
-) fails E {
-  @make_root(from, edit coins)
-  path = @take_path(to, edit coins)
-  if path.last()?.parent == from {
-    gamble = coins.gamble_on(path.map(link => link.side) + [side])
-    coins.settle(gamble, play(gamble))
-  }
-
-  var node = to
-  for link in path {
+) -> List<Side>? {
+  for (node, link) in replace(edit @lifted, []) {
     if not coins.has_landed(link.side) { @attach(node, link) }
-    node = link.parent
   }
 
-  if not coins.has_landed(side) { @attach(from, Link { parent: to, side }) }
+  @make_root(from, edit coins)
+  @lifted.push((from, Link { parent: to, side }))
+  var end = to
+  for link in @take_path(to, edit coins) {
+    @lifted.push((end, link))
+    end = link.parent
+  }
+
+  if end == from { @lifted.map(((_, link)) => link.side) } else { none }
 }
 
 fn Forest.make_root(edit self, root: Size, edit coins: Coins) {

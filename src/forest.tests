@@ -10,14 +10,11 @@ fn network_of(node_count: Int) -> Network {
 
 // Links two nodes by some tenths of a step. Returns the rise and the fall of any gamble.
 fn Network.connect(edit self, from: Size, to: Size, tenths: Int, is_won: Bool) -> Text {
-  var stakes = ""
   side = @coins.add(Integer.from_int(tenths))
-  @forest.connect(from, to, side, edit @coins, gamble => {
-    stakes.add("+{gamble.rise} -{gamble.fall}")
-    is_won
-  })
-
-  stakes
+  cycle = @forest.connect(from, to, side, edit @coins) else return ""
+  gamble = @coins.gamble_on(cycle)
+  @coins.settle(gamble, is_won)
+  "+{gamble.rise} -{gamble.fall}"
 }
 
 test "only the link that closes a cycle starts a gamble, whichever way each points" (is_won: Bool) {

@@ -1,4 +1,4 @@
-// Chooses which of a table's cells go up, so that its totals stay close both across and down.
+// Rounds a table's cells by a series of gambles, so that its totals stay close across and down.
 //
 // Think of each cell's part of a step as flowing from its row to its column. It arrives along its
 // row and leaves along its column, so the links along each line carry its running totals. One more
@@ -12,81 +12,101 @@
 
 import big { Integer }
 import ./coins { Coins, Gamble, Side }
+import ./even { EvenGrid }
 import ./forest { Forest }
 import ./fraction { Fraction }
+import ./grid { Grid, Neighbors, OutOfRange }
+
+// A rounding that's under way. Settle each `next_gamble`, and then read the `results`.
+pub type Sweep {
+  cells: List<List<Cell>>,
+  coins: Coins,
+  forest: Forest,
+  rows: List<Line>,
+  columns: List<Line>,
+  added: Size = 0,
+}
+
+// A cell goes up if its coin lands heads. It only gets one when its turn comes, since a chance out
+// of the common denominator can be very long.
+type Cell { neighbors: Neighbors, coin: Size? = none }
 
 // A row or a column, as far as it has been added: its open node, and its total's part of a step.
 type Line { end: Size, total: Integer = Integer.from_int(0) }
 
-type Sweep { coins: Coins, forest: Forest, rows: List<Line>, columns: List<Line> }
+// The rows of values all have `width` cells.
+pub fn Sweep.new(values: [List<Fraction>], width: Size, grid: EvenGrid) -> Sweep fails OutOfRange {
+  cells = values.map(row => row.map(value => Cell { neighbors: grid.neighbors(value) }))
+  coins = Coins(common_denominator(cells))
+  var forest = Forest()
+  rows = List.filled_by(values.size + 1, _ => Line { end: forest.add_node() })
+  columns = List.filled_by(width + 1, _ => Line { end: forest.add_node() })
+  Sweep { cells, coins, forest, rows, columns }
+}
 
-// Returns whether each cell goes up, given its chance of that. The rows all have `width` cells, and
-// `play` says whether a gamble is won.
-pub fn choose_ups<E>(
-  chances: [List<Fraction>],
-  width: Size,
-  play: fn(Gamble) -> Bool fails E,
-) -> List<List<Bool>> fails E {
-  height = chances.size
-  var sweep = Sweep(height + 1, width + 1, common_denominator(chances))
-  var cell_coins = List.filled(height, List.filled(width, Size(0)))
-
-  // Each open line is a leaf, so finishing the short lines one by one keeps every path short.
-  for outer in 0..=max(height, width) {
-    for inner in 0..=min(height, width) {
-      (row, column) = if height >= width { (outer, inner) } else { (inner, outer) }
-      if column == width {
-        _ = sweep.add_cell(row, column, sweep.rows[row].total.neg(), play)
-      } else if row == height {
-        _ = sweep.add_cell(row, column, sweep.columns[column].total.neg(), play)
-      } else {
-        amount = scaled(chances[row][column], sweep.coins.scale)
-        cell_coins[row][column] = sweep.add_cell(row, column, amount, play).coin
-      }
+// Adds cells until one closes a cycle. Returns none once they've all been added.
+pub fn Sweep.next_gamble(edit self) -> Gamble? {
+  (height, width) = (@rows.size, @columns.size)
+  while @added < height * width {
+    // Each open line is a leaf, so finishing the short lines one by one keeps every path short.
+    (row, column) = if height >= width {
+      (@added / width, @added % width)
+    } else {
+      (@added % height, @added / height)
     }
+
+    @added += 1
+    if @add_cell(row, column) is some(cycle) { return @coins.gamble_on(cycle) }
   }
 
-  results = sweep.coins.results()
-  cell_coins.map(row => row.map(coin => results[coin]))
+  none
 }
 
-fn Sweep.new(height: Size, width: Size, take scale: Integer) -> Sweep {
-  var forest = Forest()
-  rows = List.filled_by(height, _ => Line { end: forest.add_node() })
-  columns = List.filled_by(width, _ => Line { end: forest.add_node() })
-  Sweep { coins: Coins(scale), forest, rows, columns }
+pub fn Sweep.settle(edit self, gamble: Gamble, is_won: Bool) { @coins.settle(gamble, is_won) }
+
+// Returns the rounded rows.
+pub fn Sweep.results(self) -> List<List<Fraction>> {
+  heads = @coins.results()
+  @cells.map(row => row.map(cell => {
+    coin = cell.coin else panic("results are only read once every cell has been added")
+    if heads[coin] { cell.neighbors.above } else { cell.neighbors.below }
+  }))
 }
 
-// Adds the next cell of a row and of a column, and returns the side that makes it go up.
-fn Sweep.add_cell<E>(
-  edit self,
-  row: Size,
-  column: Size,
-  amount: Integer,
-  play: fn(Gamble) -> Bool fails E,
-) -> Side fails E {
-  cell = @coins.add(part_of_step(amount, @coins.scale))
-  if @coins.has_landed(cell) { return cell }
+// Adds the next cell of a row and of a column, and returns any cycle that it closes.
+fn Sweep.add_cell(edit self, row: Size, column: Size) -> List<Side>? {
+  amount = if column == @columns.size - 1 {
+    part_of_step(@rows[row].total.neg(), @coins.scale)
+  } else if row == @rows.size - 1 {
+    part_of_step(@columns[column].total.neg(), @coins.scale)
+  } else {
+    scaled(@cells[row][column].neighbors.chance_up, @coins.scale)
+  }
 
-  edit across = @rows[row]
-  edit down = @columns[column]
-  @forest.connect(across.end, down.end, cell, edit @coins, play)
+  side = @coins.add(amount)
+  if row < @rows.size - 1 and column < @columns.size - 1 { @cells[row][column].coin = side.coin }
+  if @coins.has_landed(side) { return none }
 
-  // The new running totals balance those two nodes. A column's flows the other way from a row's.
-  across.total = part_of_step(across.total.add(amount), @coins.scale)
-  down.total = part_of_step(down.total.add(amount), @coins.scale)
-  inflow = @coins.add(across.total)
-  outflow = @coins.add(down.total)
-  across.end = @forest.add_leaf(across.end, inflow, @coins)
-  down.end = @forest.add_leaf(down.end, outflow.opposite(), @coins)
-  cell
+  // New running totals balance the two nodes. A column's flows the other way from a row's.
+  cycle = @forest.connect(@rows[row].end, @columns[column].end, side, edit @coins)
+  inflow = @rows[row].add(amount, edit @coins)
+  outflow = @columns[column].add(amount, edit @coins)
+  @rows[row].end = @forest.add_leaf(@rows[row].end, inflow, @coins)
+  @columns[column].end = @forest.add_leaf(@columns[column].end, outflow.opposite(), @coins)
+  cycle
 }
 
-fn common_denominator(chances: [List<Fraction>]) -> Integer {
+// Adds a cell's amount to the running total, and returns a side that has the new total's chance.
+fn Line.add(edit self, amount: Integer, edit coins: Coins) -> Side {
+  @total = part_of_step(@total.add(amount), coins.scale)
+  coins.add(@total)
+}
+
+fn common_denominator(cells: [List<Cell>]) -> Integer {
   var common = Integer.from_int(1)
-  for row in chances {
-    for chance in row {
-      missing = Fraction.from_integers(common, chance.denominator).denominator
+  for row in cells {
+    for cell in row {
+      missing = Fraction.from_integers(common, cell.neighbors.chance_up.denominator).denominator
       common = common.mul(missing)
     }
   }

@@ -5,32 +5,21 @@ import ./odds { expect_table_totals_near, long_odds }
 // One way for the gambles to go: each cell's result, as 0 or 1, and the chance of getting there.
 data Ending { cells: List<List<Fraction>>, chance: Fraction, gamble_count: Int }
 
-data Undecided { chance_to_win: Fraction }
-
-fn endings(chances: [List<Fraction>]) -> List<Ending> {
-  var found = List<Ending>(), pending: List<(List<Bool>, Fraction)> = [([], Fraction(1))]
-  while pending.pop() is some((wins, chance)) {
-    var played = 0
-    ups = choose_ups(chances, chances[0].size, gamble => {
-      played += 1
-      wins.get(played - 1) else fail Undecided {
-        chance_to_win: Fraction.from_integers(gamble.fall, gamble.rise.add(gamble.fall)),
-      }
-    }) catch Undecided { chance_to_win } {
-      pending.push((wins + [true], chance.mul(chance_to_win)))
-      pending.push((wins + [false], chance.mul(Fraction(1).sub(chance_to_win))))
-      continue
-    }
-
-    cells = ups.map(row => row.map(is_up => Fraction(if is_up { 1 } else { 0 })))
-    found.push(Ending { cells, chance, gamble_count: played })
-  }
-
-  found
+fn endings(take sweep: Sweep, chance: Fraction, gamble_count: Int) -> List<Ending> {
+  gamble = sweep.next_gamble() else return [Ending { cells: sweep.results(), chance, gamble_count }]
+  [true, false].flat_map(is_won => {
+    var after = copy sweep
+    after.settle(gamble, is_won)
+    odds = Fraction.from_integers(
+      if is_won { gamble.fall } else { gamble.rise },
+      gamble.rise.add(gamble.fall),
+    )
+    endings(after, chance.mul(odds), gamble_count + 1)
+  })
 }
 
 fn expect_unbiased_and_near(chances: [List<Fraction>]) {
-  found = endings(chances)
+  found = endings(Sweep(chances, chances[0].size, EvenGrid(Fraction(1))), Fraction(1), 0)
   expect Fraction.sum(found.map(ending => ending.chance)) == Fraction(1)
   for i, row in chances {
     for j, chance in row {

@@ -3,8 +3,8 @@
 import ./bits { BitSource }
 import ./even { EvenGrid }
 import ./fraction { Fraction }
-import ./grid { Grid, OutOfRange }
-import ./sweep
+import ./grid { OutOfRange }
+import ./sweep { Sweep }
 
 // Rows of values, all of the same length.
 pub type Table { pub readonly rows: List<List<Fraction>> }
@@ -46,14 +46,9 @@ pub fn Table.new(take rows: List<List<Fraction>>) -> Table fails UnevenRow {
 // It fails for the first cell that's out of range, reading row by row, before it draws any bits.
 pub fn Table.round<B: BitSource>(self, grid: EvenGrid, edit bits: B) -> Table
     fails OutOfRange | B.Failure {
-  choices = @rows.map(row => row.map(value => grid.neighbors(value)))
-  chances = choices.map(row => row.map(neighbors => neighbors.chance_up))
-  ups = sweep.choose_ups(chances, @width(), gamble => gamble.play(edit bits))
-  Table {
-    rows: List.filled_by(@rows.size, i => List.filled_by(@width(), j => {
-      if ups[i][j] { choices[i][j].above } else { choices[i][j].below }
-    })),
-  }
+  var sweep = Sweep(@rows, @width(), grid)
+  while sweep.next_gamble() is some(gamble) { sweep.settle(gamble, gamble.play(edit bits)) }
+  Table { rows: sweep.results() }
 }
 
 // Returns each row's total, from the top down.
