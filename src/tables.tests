@@ -188,3 +188,19 @@ test "too few bytes run out, and any that are enough give the same table" (seed:
     }
   }
 }
+
+test "the check that ends a rounding refuses each kind of total that's a step out" {
+  // Only the total that's named is a whole step out, and the errors are in quarters of one.
+  errors: List<List<Int>> = each(
+    [[2, 2, -2], [-2, -2, 2]],           // a row's running total
+    [[2, -2], [2, -2], [-2, 2]],         // a column's running total
+    [[2, 0, 0], [0, 0, 2], [0, -2, 0]],  // the first two rows
+    [[2, 0, 0], [0, 0, -2], [0, 2, 0]],  // the first two columns
+    [[2, 0], [0, 2]],                    // the grand total
+  )
+
+  zeros = table_of(errors.map(row => row.map(_ => 0)))
+  wrong = table_of(errors, each(4, -4))
+  expect not wrong.adds_up_like(zeros, Fraction(1))
+  expect wrong.adds_up_like(zeros, Fraction(1001, 1000))
+}
