@@ -16,6 +16,7 @@ import ./src/proofs/average {
 }
 import ./src/ratio { Ratio, whole }
 import ./src/sequence { Sequence }
+import ./src/tables { Table, has_running_totals_near }
 
 // Splitting a bill never loses or invents a cent: if a grid's steps pass through 0, and the shares
 // add up to a whole number of them, the rounded shares add up to just the same.
@@ -74,6 +75,39 @@ pub fn round_budget<B: BitSource>(budget: Nested, grid: EvenGrid, edit bits: B) 
   )
 
   total
+}
+
+// A payroll never pays anyone a whole step too much or too little to date, in any month.
+pub fn pay_to_date<B: BitSource>(
+  payroll: Table,
+  grid: EvenGrid,
+  month: Size,
+  partner: Size,
+  edit bits: B,
+) -> Fraction fails OutOfRange | B.Failure {
+  require month < payroll.rows.size, partner < payroll.rows[0].size
+  spec earned = payroll.rows.map(row => row[partner])[..month + 1]
+
+  claim if succeeds { result.exact().is_near(exact_sum(earned), grid.step.exact()) }
+
+  rounded = payroll.round(grid, edit bits)
+  payments = rounded.rows.map(row => row[partner])[..month + 1]
+  prove earned == payroll.exact_columns()[partner][..month + 1]
+  prove payments == rounded.exact_columns()[partner][..month + 1]
+  prove has_running_totals_near(
+    rounded.exact_columns()[partner],
+    payroll.exact_columns()[partner],
+    grid.step.exact(),
+  )
+  prove exact_sum(payments).is_near(exact_sum(earned), grid.step.exact())
+  paid = Fraction.sum(payments)
+  proof ratio.equals_are_as_small(
+    paid.exact().minus(exact_sum(earned)),
+    exact_sum(payments).minus(exact_sum(earned)),
+    grid.step.exact(),
+  )
+
+  paid
 }
 
 // Rounding doesn't drift. Each function below rounds once for every string of `length` bits, and

@@ -52,6 +52,7 @@ fn Coins.chance_of(self, side: Side) -> Integer {
 
 // If it's won, the chances of some sides all rise by `rise`, and otherwise they all fall by `fall`.
 pub type Gamble { sides: List<Side>, pub readonly rise: Integer, pub readonly fall: Integer }
+  where rise.sign() > 0 and fall.sign() > 0
 
 // Returns the largest gamble that these sides have room for, so that either way a coin lands.
 pub fn Coins.gamble_on(self, take sides: List<Side>) -> Gamble {

@@ -16,6 +16,7 @@ import ./even { EvenGrid }
 import ./forest { Forest }
 import ./fraction { Fraction }
 import ./grid { Grid, Neighbors, OutOfRange }
+import ./ratio { Ratio }
 
 // A rounding that's under way. Settle each `next_gamble`, and then read the `results`.
 pub type Sweep {
@@ -36,7 +37,11 @@ type Line { end: Size, total: Integer = Integer.from_int(0) }
 
 // The rows of values all have `width` cells.
 pub fn Sweep.new(values: [List<Fraction>], width: Size, grid: EvenGrid) -> Sweep fails OutOfRange {
-  cells = values.map(row => row.map(value => Cell { neighbors: grid.neighbors(value) }))
+  claim succeeds == covers_all(grid, values)
+  claim if fails OutOfRange(problem) { is_first_refusal(problem, grid, values) }
+  claim if succeeds { result.is_for(values, grid) }
+
+  cells = values.map(row => row_of_cells(row, grid))
   coins = Coins(common_denominator(cells))
   var forest = Forest()
   rows = List.filled_by(values.size + 1, _ => Line { end: forest.add_node() })
@@ -44,10 +49,33 @@ pub fn Sweep.new(values: [List<Fraction>], width: Size, grid: EvenGrid) -> Sweep
   Sweep { cells, coins, forest, rows, columns }
 }
 
+fn row_of_cells(values: [Fraction], grid: EvenGrid) -> List<Cell> fails OutOfRange {
+  claim succeeds == every value in values { grid.covers(value.exact()) }
+  claim if fails OutOfRange(problem) { is_first_in_row(problem, grid, values) }
+  claim if succeeds {
+    result.size == values.size and every at, value in values {
+      are_choices_for(result[at].neighbors, value.exact(), grid) and result[at].coin is none
+    }
+  }
+
+  var cells = List<Cell>()
+  for value in values {
+    neighbors = grid.neighbors(value)
+    proof grid.neighbors_are_roundings(value.exact(), neighbors)
+    cells.push(Cell { neighbors })
+  }
+
+  cells
+}
+
 // Adds cells until one closes a cycle. Returns none once they've all been added.
 pub fn Sweep.next_gamble(edit self) -> Gamble? {
+  claim @has_neighbors_of(old self)
+
   (height, width) = (@rows.size, @columns.size)
   while @added < height * width {
+    invariant @has_neighbors_of(old self)
+
     // Each open line is a leaf, so finishing the short lines one by one keeps every path short.
     (row, column) = if height >= width {
       (@added / width, @added % width)
@@ -66,6 +94,13 @@ pub fn Sweep.settle(edit self, gamble: Gamble, is_won: Bool) { @coins.settle(gam
 
 // Returns the rounded rows.
 pub fn Sweep.results(self) -> List<List<Fraction>> {
+  claim result.size == @cells.size
+  claim every i, row in @cells {
+    result[i].size == row.size and every j, cell in row {
+      result[i][j] == cell.neighbors.below or result[i][j] == cell.neighbors.above
+    }
+  }
+
   heads = @coins.results()
   @cells.map(row => row.map(cell => {
     coin = cell.coin else panic("results are only read once every cell has been added")
@@ -75,6 +110,8 @@ pub fn Sweep.results(self) -> List<List<Fraction>> {
 
 // Adds the next cell of a row and of a column, and returns any cycle that it closes.
 fn Sweep.add_cell(edit self, row: Size, column: Size) -> List<Side>? {
+  claim @has_neighbors_of(old self)
+
   amount = if column == @columns.size - 1 {
     part_of_step(@rows[row].total.neg(), @coins.scale)
   } else if row == @rows.size - 1 {
@@ -122,4 +159,49 @@ fn scaled(chance: Fraction, scale: Integer) -> Integer {
 fn part_of_step(amount: Integer, scale: Integer) -> Integer {
   division = amount.div_rem_floor(scale) else panic("a denominator is never 0")
   division.remainder
+}
+
+// The claims above are written in terms of these definitions, which are never compiled.
+
+pub spec fn covers_all(grid: EvenGrid, rows: [[Fraction]]) -> Bool {
+  every row in rows {
+    every value in row { grid.covers(value.exact()) }
+  }
+}
+
+// Whether a refusal is for the first value that's out of range, reading row by row.
+pub spec fn is_first_refusal(problem: OutOfRange, grid: EvenGrid, rows: [[Fraction]]) -> Bool {
+  any at, row in rows {
+    covers_all(grid, rows[..at]) and is_first_in_row(problem, grid, row)
+  }
+}
+
+spec fn is_first_in_row(problem: OutOfRange, grid: EvenGrid, row: [Fraction]) -> Bool {
+  any at, value in row {
+    (every earlier in row[..at] { grid.covers(earlier.exact()) })
+      and not grid.covers(value.exact())
+      and grid.rightly_refuses(value, problem)
+  }
+}
+
+// Whether each cell is choosing between the neighbors of the value in its place.
+pub spec fn Sweep.is_for(self, values: [[Fraction]], grid: EvenGrid) -> Bool {
+  @cells.size == values.size and every i, row in values {
+    @cells[i].size == row.size
+      and every j, value in row { are_choices_for(@cells[i][j].neighbors, value.exact(), grid) }
+  }
+}
+
+spec fn are_choices_for(neighbors: Neighbors, value: Ratio, grid: EvenGrid) -> Bool {
+  (below, above) = (neighbors.below.exact(), neighbors.above.exact())
+  neighbors.surround(value)
+    and grid.rounds_to(value, below)
+    and grid.rounds_to(value, above)
+    and if grid.has(value) { below.equals(value) and above.equals(value) }
+}
+
+pub spec fn Sweep.has_neighbors_of(self, earlier: Sweep) -> Bool {
+  @cells.size == earlier.cells.size and every i, row in earlier.cells {
+    @cells[i].size == row.size and every j, cell in row { @cells[i][j].neighbors == cell.neighbors }
+  }
 }

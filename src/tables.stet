@@ -5,9 +5,9 @@ part proofs/tables
 import ./bits { BitSource }
 import ./even { EvenGrid }
 import ./fraction { Fraction, exact_sum }
-import ./grid { OutOfRange }
+import ./grid { Grid, OutOfRange }
 import ./ratio { Ratio, whole }
-import ./sweep { Sweep }
+import ./sweep { Sweep, covers_all, is_first_refusal }
 
 // Rows of values, all of the same length.
 pub type Table { pub readonly rows: List<List<Fraction>> }
@@ -49,10 +49,21 @@ pub fn Table.new(take rows: List<List<Fraction>>) -> Table fails UnevenRow {
 // It fails for the first cell that's out of range, reading row by row, before it draws any bits.
 pub fn Table.round<B: BitSource>(self, grid: EvenGrid, edit bits: B) -> Table
     fails OutOfRange | B.Failure {
+  claim (fails OutOfRange) == not covers_all(grid, @rows)
+  claim if fails OutOfRange(problem) {
+    is_first_refusal(problem, grid, @rows) and identical(bits, old bits)
+  }
+
+  claim if succeeds { result.has_cells_rounded_from(self, grid) }
   claim if succeeds { result.has_totals_near(self, grid.step.exact()) }
 
   var sweep = Sweep(@rows, @width(), grid)
-  while sweep.next_gamble() is some(gamble) { sweep.settle(gamble, gamble.play(edit bits)) }
+  while sweep.next_gamble() is some(gamble) {
+    invariant sweep.is_for(@rows, grid)
+
+    sweep.settle(gamble, gamble.play(edit bits))
+  }
+
   rounded = Table { rows: sweep.results() }
   if not rounded.adds_up_like(self, grid.step) { panic("a sweep keeps every total within a step") }
   rounded
@@ -145,6 +156,17 @@ fn running_total_stays_near(values: [Fraction], truth: [Fraction], step: Fractio
 }
 
 // The claims above are written in terms of these definitions, which are never compiled.
+
+// Whether this has the original's shape, with each cell at a neighbor, or unchanged if it was on
+// the grid.
+pub spec fn Table.has_cells_rounded_from(self, original: Table, grid: EvenGrid) -> Bool {
+  @rows.size == original.rows.size and every i, row in original.rows {
+    @rows[i].size == row.size and every j, value in row {
+      grid.rounds_to(value.exact(), @rows[i][j].exact())
+        and if grid.has(value.exact()) { @rows[i][j].exact().equals(value.exact()) }
+    }
+  }
+}
 
 // Whether every total that `round` promises is less than `distance` from the true one.
 pub spec fn Table.has_totals_near(self, truth: Table, distance: Ratio) -> Bool {
