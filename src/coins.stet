@@ -1,12 +1,17 @@
 // Weighted coins that haven't landed yet. Their odds can only change by a fair gamble, so each one
 // lands heads with just the chance that it started with, however the gambles are chosen.
 
+part proofs/coins
+
 import big { Integer }
-import ./bits { BitSource }
+import ./bits { BitSource, is_spelled_by }
+import ./ratio { Ratio }
 import ./threshold { Threshold }
 
 // Every chance is a whole number out of `scale`, so that changing one never takes a gcd.
 pub type Coins { pub readonly scale: Integer, coins: List<Coin> }
+  claim @scale.value() > 0
+  claim ties_lead_back(@coins)
 
 // A spinning coin has its chance of heads. A tied one lands heads just when an earlier coin shows
 // that side.
@@ -17,16 +22,27 @@ pub data Side { coin: Size, is_heads: Bool }
 
 pub fn Side.opposite(self) -> Side { Side { coin: @coin, is_heads: not @is_heads } }
 
-pub fn Coins.new(take scale: Integer) -> Coins { Coins { scale, coins: [] } }
+pub fn Coins.new(take scale: Integer) -> Coins {
+  proved require scale.value() > 0
+  claim result.scale == old scale
+
+  Coins { scale, coins: [] }
+}
 
 // Adds a coin that has this chance of heads, and returns that side of it.
 pub fn Coins.add(edit self, take chance: Integer) -> Side {
+  claim @keeps_odds_of(old self)
+  claim result.coin < @count() and @chance(result.coin) == (old chance).value()
+
   heads = Side { coin: @coins.size, is_heads: true }
   @coins.push(coin_with(chance, @scale))
+  proof odds_are_kept(old self, self)
   heads
 }
 
 fn coin_with(take chance: Integer, scale: Integer) -> Coin {
+  claim result is not :tied(_) and own_chance(result, scale.value()) == (old chance).value()
+
   if chance.is_zero() { return :landed(false) }
   if chance.compare(scale) == 0 { :landed(true) } else { :spinning(chance) }
 }
@@ -36,12 +52,15 @@ pub fn Coins.has_landed(self, side: Side) -> Bool { @coins[side.coin] is :landed
 // Makes two sides that have the same chance come up together or not at all. Returns the one that
 // stands for both from now on.
 pub fn Coins.tie(edit self, first: Side, second: Side) -> Side {
+  claim @keeps_odds_of(old self)
+
   if first.coin == second.coin or @chance_of(first).compare(@chance_of(second)) != 0 {
     panic("a tie is between two coins, and changes the odds of neither")
   }
 
   (leader, follower) = if first.coin < second.coin { (first, second) } else { (second, first) }
   @coins[follower.coin] = :tied(if follower.is_heads { leader } else { leader.opposite() })
+  proof odds_are_kept(old self, self)
   leader
 }
 
@@ -68,25 +87,53 @@ pub fn Coins.gamble_on(self, take sides: List<Side>) -> Gamble {
 
 // Wins with a chance of fall / (rise + fall), at which the two outcomes cancel out on average.
 pub fn Gamble.play<B: BitSource>(self, edit bits: B) -> Bool fails B.Failure {
+  claim if succeeds {
+    every number: Ratio {
+      if is_spelled_by(number, old bits) { result == number.is_below(@chance_to_win()) }
+    }
+  }
+
   var threshold = Threshold()
   threshold.is_below_quotient(@fall, @rise.add(@fall), edit bits)
 }
 
 pub fn Coins.settle(edit self, gamble: Gamble, is_won: Bool) {
-  gain = if is_won { gamble.rise } else { gamble.fall.neg() }
-  for side in gamble.sides { @raise(side, gain) }
-}
+  claim @scale == old @scale and @count() == (old self).count()
+  claim every coin in 0..@count() {
+    @chance(coin) == (old self).chance(coin) + (old self).stake(gamble, coin) * gamble.gain(is_won)
+  }
 
-fn Coins.raise(edit self, side: Side, gain: Integer) {
-  :spinning(heads) = @coins[side.coin] else panic("a gamble is on coins that are spinning")
-  @coins[side.coin] =
-    coin_with(if side.is_heads { heads.add(gain) } else { heads.sub(gain) }, @scale)
+  gain = if is_won { gamble.rise } else { gamble.fall.neg() }
+  for at, side in gamble.sides {
+    invariant @scale == old @scale and ties_lead_back(@coins)
+    invariant are_raised(@coins, old @coins, @scale.value(), gamble.sides[..at], gain.value())
+
+    :spinning(heads) = @coins[side.coin] else panic("a gamble is on coins that are spinning")
+    chance = if side.is_heads { heads.add(gain) } else { heads.sub(gain) }
+    @coins[side.coin] = coin_with(chance, @scale)
+  }
+
+  prove every coin in 0..@count() {
+    @chance(coin) == (old self).chance(coin) + (old self).stake(gamble, coin) * gamble.gain(is_won)
+  } by {
+    ties_pass_on_gains(old self, self, gamble, gain.value(), coin)
+  }
 }
 
 // Returns whether each coin came up heads.
 pub fn Coins.results(self) -> List<Bool> {
+  claim result.size == @count()
+  claim every coin, is_heads in result {
+    @chance(coin) == if is_heads { @scale.value() } else { 0 }
+  }
+
   var results = List<Bool>()
-  for coin in @coins {
+  for at, coin in @coins {
+    invariant results.size == at
+    invariant every i, is_heads in results {
+      @chance(i) == if is_heads { @scale.value() } else { 0 }
+    }
+
     results.push(match coin {
       :landed(is_heads) => is_heads
       :tied(leader) => results[leader.coin] == leader.is_heads
@@ -95,4 +142,61 @@ pub fn Coins.results(self) -> List<Bool> {
   }
 
   results
+}
+
+// The claims above are written in terms of these definitions, which are never compiled.
+
+pub spec fn Coins.count(self) -> Int { @coins.size }
+
+// A coin's chance of heads, out of `scale`.
+pub spec fn Coins.chance(self, coin: Int) -> Int {
+  decreases coin
+
+  if not 0 <= coin < @coins.size { return 0 }
+  :tied(leader) = @coins[coin] else return own_chance(@coins[coin], @scale.value())
+  if leader.is_heads { @chance(leader.coin) } else { @scale.value() - @chance(leader.coin) }
+}
+
+spec fn own_chance(coin: Coin, scale: Int) -> Int {
+  match coin {
+    :spinning(heads) => heads.value()
+    :landed(is_heads) => if is_heads { scale } else { 0 }
+    :tied(_) => 0
+  }
+}
+
+spec fn ties_lead_back(coins: [Coin]) -> Bool {
+  every at, coin in coins {
+    if coin is :tied(leader) { leader.coin < at }
+  }
+}
+
+// Whether all of the earlier coins are still here, with the same chances.
+pub spec fn Coins.keeps_odds_of(self, earlier: Coins) -> Bool {
+  @scale == earlier.scale
+    and @count() >= earlier.count()
+    and every coin in 0..earlier.count() { @chance(coin) == earlier.chance(coin) }
+}
+
+// How many times a gamble's gain is added to a coin's chance of heads, whether it's won or lost.
+pub spec fn Coins.stake(self, gamble: Gamble, coin: Int) -> Int {
+  decreases coin
+
+  if not 0 <= coin < @coins.size { return 0 }
+  :tied(leader) = @coins[coin] else return own_stake(gamble.sides, coin)
+  if leader.is_heads { @stake(gamble, leader.coin) } else { -@stake(gamble, leader.coin) }
+}
+
+spec fn own_stake(sides: [Side], coin: Int) -> Int {
+  last = sides.last() else return 0
+  own_stake(sides[..sides.size - 1], coin)
+    + if last.coin != coin { 0 } else if last.is_heads { 1 } else { -1 }
+}
+
+pub spec fn Gamble.gain(self, is_won: Bool) -> Int {
+  if is_won { @rise.value() } else { -@fall.value() }
+}
+
+pub spec fn Gamble.chance_to_win(self) -> Ratio {
+  Ratio { top: @fall.value(), bottom: @rise.value() + @fall.value() }
 }

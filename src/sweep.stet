@@ -140,6 +140,8 @@ fn Line.add(edit self, amount: Integer, edit coins: Coins) -> Side {
 }
 
 fn common_denominator(cells: [List<Cell>]) -> Integer {
+  claim result.value() > 0
+
   var common = Integer.from_int(1)
   for row in cells {
     for cell in row {

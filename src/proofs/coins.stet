@@ -1,0 +1,56 @@
+// Lemmas that follow a coin's chance through its ties.
+
+part of coins
+
+proof fn odds_are_kept(before: Coins, after: Coins) {
+  require after.scale == before.scale, after.count() >= before.count()
+  require every coin in 0..before.count() { is_kept_or_fairly_tied(before, after, coin) }
+  claim after.keeps_odds_of(before)
+
+  prove every coin in 0..before.count() { after.chance(coin) == before.chance(coin) } by {
+    chance_is_kept(before, after, coin)
+  }
+}
+
+spec fn is_kept_or_fairly_tied(before: Coins, after: Coins, coin: Int) -> Bool {
+  require 0 <= coin < before.count() <= after.count()
+
+  if after.coins[coin] == before.coins[coin] { return true }
+  :tied(leader) = after.coins[coin] else return false
+  led = before.chance(leader.coin)
+  before.chance(coin) == if leader.is_heads { led } else { before.scale.value() - led }
+}
+
+proof fn chance_is_kept(before: Coins, after: Coins, coin: Int) {
+  require after.scale == before.scale, 0 <= coin < before.count() <= after.count()
+  require every other in 0..before.count() { is_kept_or_fairly_tied(before, after, other) }
+  decreases coin
+  claim after.chance(coin) == before.chance(coin)
+
+  prove is_kept_or_fairly_tied(before, after, coin)
+
+  if after.coins[coin] is :tied(leader) { chance_is_kept(before, after, leader.coin) }
+}
+
+// Whether the ties are the same, and each other coin has gained for each of its sides in the list.
+spec fn are_raised(after: [Coin], before: [Coin], scale: Int, sides: [Side], gain: Int) -> Bool {
+  after.size == before.size and every at, coin in before {
+    if coin is :tied(_) {
+      after[at] == coin
+    } else {
+      after[at] is not :tied(_)
+        and own_chance(after[at], scale) == own_chance(coin, scale) + own_stake(sides, at) * gain
+    }
+  }
+}
+
+proof fn ties_pass_on_gains(before: Coins, after: Coins, gamble: Gamble, gain: Int, coin: Int) {
+  require after.scale == before.scale, 0 <= coin < before.count()
+  require are_raised(after.coins, before.coins, before.scale.value(), gamble.sides, gain)
+  decreases coin
+  claim after.chance(coin) == before.chance(coin) + before.stake(gamble, coin) * gain
+
+  if before.coins[coin] is :tied(leader) {
+    ties_pass_on_gains(before, after, gamble, gain, leader.coin)
+  }
+}
