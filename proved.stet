@@ -4,6 +4,7 @@
 // that take a ByteBits hold for every string of bits, fair or not.
 
 import ./src/bits { BitSource, ByteBits }
+import ./src/coins { Gamble }
 import ./src/even {
   EvenGrid, any_step_is_an_origin, is_on_step, near_steps_are_equal, steps_add_up,
 }
@@ -16,6 +17,7 @@ import ./src/proofs/average {
 }
 import ./src/ratio { Ratio, whole }
 import ./src/sequence { Sequence }
+import ./src/sweep { Sweep, covers_all, gamble_is_fair, mix, same_odds_give_same_average }
 import ./src/tables { Table, has_running_totals_near }
 
 // Splitting a bill never loses or invents a cent: if a grid's steps pass through 0, and the shares
@@ -240,4 +242,86 @@ fn list_leaves(tree: Nested) -> List<Fraction> {
       found
     }
   }
+}
+
+// A table's cells don't drift either. This takes the steps that `Table.round` does, but follows
+// each gamble both ways, and weighs them by the odds that `Gamble.play` is proved to give.
+pub fn average_in_table(cells: Table, grid: EvenGrid, row: Size, column: Size) -> Fraction {
+  require row < cells.rows.size, column < cells.rows[row].size
+  claim succeeds == covers_all(grid, cells.rows)
+  claim if succeeds { result.exact().equals(cells.rows[row][column].exact()) }
+
+  sweep = Sweep(cells.rows, grid)
+  average = average_result(sweep, row, column)
+  proof ratio.equality_is_transitive(
+    average.exact(),
+    sweep.average(row, column),
+    cells.rows[row][column].exact(),
+  )
+  average
+}
+
+// allow(may-not-terminate): each call adds another of the table's cells, or is the last.
+fn average_result(start: Sweep, row: Size, column: Size) -> Fraction {
+  proved require start.has_cell(row, column)
+  claim result.exact().equals(start.average(row, column))
+
+  var sweep = copy start
+  next = sweep.next_gamble()
+  proof same_odds_give_same_average(start, sweep, row, column)
+  average = if next is some(gamble) {
+    var won = copy sweep, lost = copy sweep
+    won.settle(gamble, true)
+    lost.settle(gamble, false)
+    (if_won, if_lost) = (average_result(won, row, column), average_result(lost, row, column))
+    mixed = weigh(if_lost, if_won, gamble)
+    proof gamble_is_fair(
+      sweep,
+      gamble,
+      lost,
+      won,
+      row,
+      column,
+      if_lost.exact(),
+      if_won.exact(),
+      mixed.exact(),
+    )
+    mixed
+  } else {
+    sweep.results()[row][column]
+  }
+
+  proof ratio.equality_is_transitive(
+    average.exact(),
+    sweep.average(row, column),
+    start.average(row, column),
+  )
+  average
+}
+
+fn weigh(if_lost: Fraction, if_won: Fraction, gamble: Gamble) -> Fraction {
+  claim result.exact().equals(mix(if_lost.exact(), if_won.exact(), gamble.chance_to_win()))
+
+  chance = Fraction.from_integers(gamble.fall, gamble.rise.add(gamble.fall))
+  gap = if_won.sub(if_lost)
+  share = chance.mul(gap)
+  mixed = if_lost.add(share)
+  proof {
+    ratio.product_of_equals(
+      share.exact(),
+      chance.exact(),
+      gamble.chance_to_win(),
+      gap.exact(),
+      if_won.exact().minus(if_lost.exact()),
+    )
+    ratio.sum_of_equals(
+      mixed.exact(),
+      if_lost.exact(),
+      if_lost.exact(),
+      share.exact(),
+      gamble.chance_to_win().times(if_won.exact().minus(if_lost.exact())),
+    )
+  }
+
+  mixed
 }

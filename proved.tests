@@ -26,3 +26,17 @@ test "a bill adds up on a grid that has ends, and whose origin isn't 0" (byte: u
   shares = split_bill(List.filled(3, Fraction(100, 3)), grid, edit bits)
   expect shares.sorted_by(share => "{share}") == [Fraction(30), Fraction(35), Fraction(35)]
 }
+
+test "a partner's pay to date is exact after three months of thirds" (byte: u8) {
+  payroll = Table(List.filled(4, List.filled(3, Fraction(100, 3))))
+  var bits = ByteBits([byte, byte, 0, 0, 0])
+  paid = pay_to_date(payroll, EvenGrid(Fraction(1, 100)), 2, each(0..3), edit bits)
+  expect paid == Fraction(100)
+}
+
+test "over every way that a table's gambles can go, a cell averages its value" {
+  cells = Table([[1, -5, 14], [9, 3, 20]].map(row => row.map(top => Fraction(top, 7))))
+  (row, column) = (each(0..2), each(0..3))
+  average = average_in_table(cells, EvenGrid(Fraction(1, 2), Fraction(1)), row, column)
+  expect average == cells.rows[row][column]
+}

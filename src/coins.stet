@@ -98,10 +98,7 @@ pub fn Gamble.play<B: BitSource>(self, edit bits: B) -> Bool fails B.Failure {
 }
 
 pub fn Coins.settle(edit self, gamble: Gamble, is_won: Bool) {
-  claim @scale == old @scale and @count() == (old self).count()
-  claim every coin in 0..@count() {
-    @chance(coin) == (old self).chance(coin) + (old self).stake(gamble, coin) * gamble.gain(is_won)
-  }
+  claim @is_outcome_of(old self, gamble, is_won)
 
   gain = if is_won { gamble.rise } else { gamble.fall.neg() }
   for at, side in gamble.sides {
@@ -176,6 +173,12 @@ pub spec fn Coins.keeps_odds_of(self, earlier: Coins) -> Bool {
   @scale == earlier.scale
     and @count() >= earlier.count()
     and every coin in 0..earlier.count() { @chance(coin) == earlier.chance(coin) }
+}
+
+pub spec fn Coins.is_outcome_of(self, earlier: Coins, gamble: Gamble, is_won: Bool) -> Bool {
+  @scale == earlier.scale and @count() == earlier.count() and every coin in 0..@count() {
+    @chance(coin) == earlier.chance(coin) + earlier.stake(gamble, coin) * gamble.gain(is_won)
+  }
 }
 
 // How many times a gamble's gain is added to a coin's chance of heads, whether it's won or lost.

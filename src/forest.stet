@@ -39,6 +39,8 @@ pub fn Forest.connect(
   side: Side,
   edit coins: Coins,
 ) -> List<Side>? {
+  claim coins.keeps_odds_of(old coins)
+
   for (node, link) in replace(edit @lifted, []) {
     if not coins.has_landed(link.side) { @attach(node, link) }
   }
@@ -55,6 +57,8 @@ pub fn Forest.connect(
 }
 
 fn Forest.make_root(edit self, root: Size, edit coins: Coins) {
+  claim coins.keeps_odds_of(old coins)
+
   var node = root
   for link in @take_path(root, edit coins) {
     @attach(link.parent, Link { parent: node, side: link.side.opposite() })
@@ -67,10 +71,16 @@ fn Forest.make_root(edit self, root: Size, edit coins: Coins) {
 // A balanced node with just two links passes on all that it gets, so they're tied into one. A path
 // then only has forks, of which there are fewer than the tree has leaves.
 fn Forest.take_path(edit self, start: Size, edit coins: Coins) -> List<Link> {
+  claim coins.keeps_odds_of(old coins)
+
   var path = List<Link>(), node = start
   while @detach(node) is some(first) {
+    invariant coins.keeps_odds_of(old coins)
+
     var link = first
     while @nodes[link.parent].degree == 1 and @detach(link.parent) is some(next) {
+      invariant coins.keeps_odds_of(old coins)
+
       link = Link { parent: next.parent, side: coins.tie(link.side, next.side) }
     }
 

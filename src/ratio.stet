@@ -105,8 +105,17 @@ pub proof fn difference_of_equals(
   claim difference.equals(same_a.minus(same_b))
 }
 
+pub proof fn product_of_equals(product: Ratio, a: Ratio, same_a: Ratio, b: Ratio, same_b: Ratio) {
+  require product.equals(a.times(b)), a.equals(same_a), b.equals(same_b)
+  claim product.equals(same_a.times(same_b))
+}
+
 pub proof fn scaling_distributes(a: Ratio, b: Ratio, factor: Ratio) {
   claim a.times(factor).minus(b.times(factor)).equals(a.minus(b).times(factor))
+}
+
+pub proof fn common_start_cancels(start: Ratio, a: Ratio, b: Ratio) {
+  claim start.plus(a).minus(start.plus(b)).equals(a.minus(b))
 }
 
 pub proof fn differences_add_up(a: Ratio, b: Ratio, c: Ratio, d: Ratio) {

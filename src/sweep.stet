@@ -10,13 +10,15 @@
 // Cells are added one at a time, and a Forest breaks each cycle as it forms. A balanced node can't
 // have just one link, so once every line has ended there are no leaves, and every coin has landed.
 
+part proofs/sweep
+
 import big { Integer }
 import ./coins { Coins, Gamble, Side }
 import ./even { EvenGrid }
 import ./forest { Forest }
 import ./fraction { Fraction }
 import ./grid { Grid, Neighbors, OutOfRange }
-import ./ratio { Ratio }
+import ./ratio { Ratio, whole }
 
 // A rounding that's under way. Settle each `next_gamble`, and then read the `results`.
 pub type Sweep {
@@ -27,6 +29,11 @@ pub type Sweep {
   columns: List<Line>,
   added: Size = 0,
 }
+  claim every row in @cells {
+    every cell in row {
+      if cell.coin is some(coin) { coin < @coins.count() }
+    }
+  }
 
 // A cell goes up if its coin lands heads. It only gets one when its turn comes, since a chance out
 // of the common denominator can be very long.
@@ -35,16 +42,22 @@ type Cell { neighbors: Neighbors, coin: Size? = none }
 // A row or a column, as far as it has been added: its open node, and its total's part of a step.
 type Line { end: Size, total: Integer = Integer.from_int(0) }
 
-// The rows of values all have `width` cells.
-pub fn Sweep.new(values: [List<Fraction>], width: Size, grid: EvenGrid) -> Sweep fails OutOfRange {
+// The rows of values all have the same length.
+pub fn Sweep.new(values: [List<Fraction>], grid: EvenGrid) -> Sweep fails OutOfRange {
   claim succeeds == covers_all(grid, values)
   claim if fails OutOfRange(problem) { is_first_refusal(problem, grid, values) }
   claim if succeeds { result.is_for(values, grid) }
+  claim if succeeds {
+    every i, row in values {
+      every j, value in row { result.average(i, j).equals(value.exact()) }
+    }
+  }
 
   cells = values.map(row => row_of_cells(row, grid))
   coins = Coins(common_denominator(cells))
   var forest = Forest()
-  rows = List.filled_by(values.size + 1, _ => Line { end: forest.add_node() })
+  (height, width) = (values.size, values.first()?.size else 0)
+  rows = List.filled_by(height + 1, _ => Line { end: forest.add_node() })
   columns = List.filled_by(width + 1, _ => Line { end: forest.add_node() })
   Sweep { cells, coins, forest, rows, columns }
 }
@@ -70,11 +83,11 @@ fn row_of_cells(values: [Fraction], grid: EvenGrid) -> List<Cell> fails OutOfRan
 
 // Adds cells until one closes a cycle. Returns none once they've all been added.
 pub fn Sweep.next_gamble(edit self) -> Gamble? {
-  claim @has_neighbors_of(old self)
+  claim @keeps_odds_of(old self)
 
   (height, width) = (@rows.size, @columns.size)
   while @added < height * width {
-    invariant @has_neighbors_of(old self)
+    invariant @keeps_odds_of(old self)
 
     // Each open line is a leaf, so finishing the short lines one by one keeps every path short.
     (row, column) = if height >= width {
@@ -90,14 +103,19 @@ pub fn Sweep.next_gamble(edit self) -> Gamble? {
   none
 }
 
-pub fn Sweep.settle(edit self, gamble: Gamble, is_won: Bool) { @coins.settle(gamble, is_won) }
+pub fn Sweep.settle(edit self, gamble: Gamble, is_won: Bool) {
+  claim @is_outcome_of(old self, gamble, is_won)
+
+  @coins.settle(gamble, is_won)
+}
 
 // Returns the rounded rows.
 pub fn Sweep.results(self) -> List<List<Fraction>> {
   claim result.size == @cells.size
   claim every i, row in @cells {
     result[i].size == row.size and every j, cell in row {
-      result[i][j] == cell.neighbors.below or result[i][j] == cell.neighbors.above
+      (result[i][j] == cell.neighbors.below or result[i][j] == cell.neighbors.above)
+        and result[i][j].exact().equals(@average(i, j))
     }
   }
 
@@ -110,18 +128,22 @@ pub fn Sweep.results(self) -> List<List<Fraction>> {
 
 // Adds the next cell of a row and of a column, and returns any cycle that it closes.
 fn Sweep.add_cell(edit self, row: Size, column: Size) -> List<Side>? {
-  claim @has_neighbors_of(old self)
+  claim @keeps_odds_of(old self)
 
-  amount = if column == @columns.size - 1 {
-    part_of_step(@rows[row].total.neg(), @coins.scale)
-  } else if row == @rows.size - 1 {
-    part_of_step(@columns[column].total.neg(), @coins.scale)
+  is_extra = row == @rows.size - 1 or column == @columns.size - 1
+  amount = if is_extra {
+    line = if column == @columns.size - 1 { @rows[row] } else { @columns[column] }
+    part_of_step(line.total.neg(), @coins.scale)
   } else {
     scaled(@cells[row][column].neighbors.chance_up, @coins.scale)
   }
 
   side = @coins.add(amount)
-  if row < @rows.size - 1 and column < @columns.size - 1 { @cells[row][column].coin = side.coin }
+  if not is_extra {
+    if @cells[row][column].coin is not none { panic("a cell is only added once") }
+    @cells[row][column].coin = side.coin
+  }
+
   if @coins.has_landed(side) { return none }
 
   // New running totals balance the two nodes. A column's flows the other way from a row's.
@@ -135,6 +157,8 @@ fn Sweep.add_cell(edit self, row: Size, column: Size) -> List<Side>? {
 
 // Adds a cell's amount to the running total, and returns a side that has the new total's chance.
 fn Line.add(edit self, amount: Integer, edit coins: Coins) -> Side {
+  claim coins.keeps_odds_of(old coins)
+
   @total = part_of_step(@total.add(amount), coins.scale)
   coins.add(@total)
 }
@@ -155,7 +179,11 @@ fn common_denominator(cells: [List<Cell>]) -> Integer {
 
 // Returns a chance as a whole number out of `scale`, which is a multiple of its denominator.
 fn scaled(chance: Fraction, scale: Integer) -> Integer {
-  chance.mul(Fraction.from_integer(scale)).numerator
+  claim whole(result.value()).equals(chance.exact().times(whole(scale.value())))
+
+  product = chance.mul(Fraction.from_integer(scale))
+  if product.denominator.to_int() != 1 { panic("the scale is a common denominator") }
+  product.numerator
 }
 
 fn part_of_step(amount: Integer, scale: Integer) -> Integer {
@@ -202,8 +230,44 @@ spec fn are_choices_for(neighbors: Neighbors, value: Ratio, grid: EvenGrid) -> B
     and if grid.has(value) { below.equals(value) and above.equals(value) }
 }
 
-pub spec fn Sweep.has_neighbors_of(self, earlier: Sweep) -> Bool {
-  @cells.size == earlier.cells.size and every i, row in earlier.cells {
-    @cells[i].size == row.size and every j, cell in row { @cells[i][j].neighbors == cell.neighbors }
-  }
+pub spec fn Sweep.has_cell(self, row: Int, column: Int) -> Bool {
+  0 <= row < @cells.size and 0 <= column < @cells[row].size
+}
+
+// What a cell's result averages, at its present odds.
+pub spec fn Sweep.average(self, row: Int, column: Int) -> Ratio {
+  require @has_cell(row, column)
+
+  cell = @cells[row][column]
+  mix(cell.neighbors.below.exact(), cell.neighbors.above.exact(), cell.chance_up(@coins))
+}
+
+// The average of two numbers, where the second has this chance.
+pub spec fn mix(first: Ratio, second: Ratio, chance: Ratio) -> Ratio {
+  first.plus(chance.times(second.minus(first)))
+}
+
+spec fn Cell.chance_up(self, coins: Coins) -> Ratio {
+  coin = @coin else return @neighbors.chance_up.exact()
+  Ratio { top: coins.chance(coin), bottom: coins.scale.value() }
+}
+
+// Whether each cell has the same neighbors as it did earlier, and the same odds between them.
+pub spec fn Sweep.keeps_odds_of(self, earlier: Sweep) -> Bool {
+  @coins.keeps_odds_of(earlier.coins)
+    and @cells.size == earlier.cells.size
+    and every i, row in earlier.cells {
+      @cells[i].size == row.size and every j, cell in row { @cells[i][j].follows(cell, @coins) }
+    }
+}
+
+// Whether a cell is unchanged, or has been given a coin with its own odds.
+spec fn Cell.follows(self, earlier: Cell, coins: Coins) -> Bool {
+  @neighbors == earlier.neighbors
+    and (@coin == earlier.coin
+      or (earlier.coin is none and @chance_up(coins).equals(@neighbors.chance_up.exact())))
+}
+
+pub spec fn Sweep.is_outcome_of(self, earlier: Sweep, gamble: Gamble, is_won: Bool) -> Bool {
+  @cells == earlier.cells and @coins.is_outcome_of(earlier.coins, gamble, is_won)
 }

@@ -19,7 +19,7 @@ fn endings(take sweep: Sweep, chance: Fraction, gamble_count: Int) -> List<Endin
 }
 
 fn expect_unbiased_and_near(chances: [List<Fraction>]) {
-  found = endings(Sweep(chances, chances[0].size, EvenGrid(Fraction(1))), Fraction(1), 0)
+  found = endings(Sweep(chances, EvenGrid(Fraction(1))), Fraction(1), 0)
   expect Fraction.sum(found.map(ending => ending.chance)) == Fraction(1)
   for i, row in chances {
     for j, chance in row {

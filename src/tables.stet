@@ -57,7 +57,7 @@ pub fn Table.round<B: BitSource>(self, grid: EvenGrid, edit bits: B) -> Table
   claim if succeeds { result.has_cells_rounded_from(self, grid) }
   claim if succeeds { result.has_totals_near(self, grid.step.exact()) }
 
-  var sweep = Sweep(@rows, @width(), grid)
+  var sweep = Sweep(@rows, grid)
   while sweep.next_gamble() is some(gamble) {
     invariant sweep.is_for(@rows, grid)
 
@@ -92,7 +92,7 @@ pub fn Table.total(self) -> Fraction {
   Fraction.sum(totals)
 }
 
-internal fn Table.width(self) -> Size {
+fn Table.width(self) -> Size {
   if @rows.is_empty() { 0 } else { @rows[0].size }
 }
 
