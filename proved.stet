@@ -96,11 +96,6 @@ pub fn pay_to_date<B: BitSource>(
   payments = rounded.rows.map(row => row[partner])[..month + 1]
   prove earned == payroll.exact_columns()[partner][..month + 1]
   prove payments == rounded.exact_columns()[partner][..month + 1]
-  prove has_running_totals_near(
-    rounded.exact_columns()[partner],
-    payroll.exact_columns()[partner],
-    grid.step.exact(),
-  )
   prove exact_sum(payments).is_near(exact_sum(earned), grid.step.exact())
   paid = Fraction.sum(payments)
   proof ratio.equals_are_as_small(
@@ -251,14 +246,7 @@ pub fn average_in_table(cells: Table, grid: EvenGrid, row: Size, column: Size) -
   claim succeeds == covers_all(grid, cells.rows)
   claim if succeeds { result.exact().equals(cells.rows[row][column].exact()) }
 
-  sweep = Sweep(cells.rows, grid)
-  average = average_result(sweep, row, column)
-  proof ratio.equality_is_transitive(
-    average.exact(),
-    sweep.average(row, column),
-    cells.rows[row][column].exact(),
-  )
-  average
+  average_result(Sweep(cells.rows, grid), row, column)
 }
 
 // allow(may-not-terminate): each call adds another of the table's cells, or is the last.
@@ -269,34 +257,25 @@ fn average_result(start: Sweep, row: Size, column: Size) -> Fraction {
   var sweep = copy start
   next = sweep.next_gamble()
   proof same_odds_give_same_average(start, sweep, row, column)
-  average = if next is some(gamble) {
-    var won = copy sweep, lost = copy sweep
-    won.settle(gamble, true)
-    lost.settle(gamble, false)
-    (if_won, if_lost) = (average_result(won, row, column), average_result(lost, row, column))
-    mixed = weigh(if_lost, if_won, gamble)
-    proof gamble_is_fair(
-      sweep,
-      gamble,
-      lost,
-      won,
-      row,
-      column,
-      if_lost.exact(),
-      if_won.exact(),
-      mixed.exact(),
-    )
-    mixed
-  } else {
-    sweep.results()[row][column]
-  }
+  gamble = next else return sweep.results()[row][column]
 
-  proof ratio.equality_is_transitive(
-    average.exact(),
-    sweep.average(row, column),
-    start.average(row, column),
+  var won = copy sweep, lost = copy sweep
+  won.settle(gamble, true)
+  lost.settle(gamble, false)
+  (if_won, if_lost) = (average_result(won, row, column), average_result(lost, row, column))
+  mixed = weigh(if_lost, if_won, gamble)
+  proof gamble_is_fair(
+    sweep,
+    gamble,
+    lost,
+    won,
+    row,
+    column,
+    if_lost.exact(),
+    if_won.exact(),
+    mixed.exact(),
   )
-  average
+  mixed
 }
 
 fn weigh(if_lost: Fraction, if_won: Fraction, gamble: Gamble) -> Fraction {

@@ -36,7 +36,6 @@ pub fn Coins.add(edit self, take chance: Integer) -> Side {
 
   heads = Side { coin: @coins.size, is_heads: true }
   @coins.push(coin_with(chance, @scale))
-  proof odds_are_kept(old self, self)
   heads
 }
 
@@ -102,7 +101,6 @@ pub fn Coins.settle(edit self, gamble: Gamble, is_won: Bool) {
 
   gain = if is_won { gamble.rise } else { gamble.fall.neg() }
   for at, side in gamble.sides {
-    invariant @scale == old @scale and ties_lead_back(@coins)
     invariant are_raised(@coins, old @coins, @scale.value(), gamble.sides[..at], gain.value())
 
     :spinning(heads) = @coins[side.coin] else panic("a gamble is on coins that are spinning")
@@ -125,12 +123,7 @@ pub fn Coins.results(self) -> List<Bool> {
   }
 
   var results = List<Bool>()
-  for at, coin in @coins {
-    invariant results.size == at
-    invariant every i, is_heads in results {
-      @chance(i) == if is_heads { @scale.value() } else { 0 }
-    }
-
+  for coin in @coins {
     results.push(match coin {
       :landed(is_heads) => is_heads
       :tied(leader) => results[leader.coin] == leader.is_heads

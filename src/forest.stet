@@ -75,12 +75,8 @@ fn Forest.take_path(edit self, start: Size, edit coins: Coins) -> List<Link> {
 
   var path = List<Link>(), node = start
   while @detach(node) is some(first) {
-    invariant coins.keeps_odds_of(old coins)
-
     var link = first
     while @nodes[link.parent].degree == 1 and @detach(link.parent) is some(next) {
-      invariant coins.keeps_odds_of(old coins)
-
       link = Link { parent: next.parent, side: coins.tie(link.side, next.side) }
     }
 

@@ -135,6 +135,7 @@ fn running_total_stays_near(values: [Fraction], truth: [Fraction], step: Fractio
   if values.size != truth.size { return false }
   var error = Fraction.zero()
   for at, value in values {
+    // `error` is how far the running total is from the true one.
     invariant error.exact().equals(exact_sum(values[..at]).minus(exact_sum(truth[..at])))
     invariant has_running_totals_near(values[..at], truth[..at], step.exact())
 

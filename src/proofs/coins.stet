@@ -6,10 +6,6 @@ proof fn odds_are_kept(before: Coins, after: Coins) {
   require after.scale == before.scale, after.count() >= before.count()
   require every coin in 0..before.count() { is_kept_or_fairly_tied(before, after, coin) }
   claim after.keeps_odds_of(before)
-
-  prove every coin in 0..before.count() { after.chance(coin) == before.chance(coin) } by {
-    chance_is_kept(before, after, coin)
-  }
 }
 
 spec fn is_kept_or_fairly_tied(before: Coins, after: Coins, coin: Int) -> Bool {
@@ -19,17 +15,6 @@ spec fn is_kept_or_fairly_tied(before: Coins, after: Coins, coin: Int) -> Bool {
   :tied(leader) = after.coins[coin] else return false
   led = before.chance(leader.coin)
   before.chance(coin) == if leader.is_heads { led } else { before.scale.value() - led }
-}
-
-proof fn chance_is_kept(before: Coins, after: Coins, coin: Int) {
-  require after.scale == before.scale, 0 <= coin < before.count() <= after.count()
-  require every other in 0..before.count() { is_kept_or_fairly_tied(before, after, other) }
-  decreases coin
-  claim after.chance(coin) == before.chance(coin)
-
-  prove is_kept_or_fairly_tied(before, after, coin)
-
-  if after.coins[coin] is :tied(leader) { chance_is_kept(before, after, leader.coin) }
 }
 
 // Whether the ties are the same, and each other coin has gained for each of its sides in the list.

@@ -9,7 +9,6 @@ pub proof fn same_odds_give_same_average(before: Sweep, after: Sweep, row: Int, 
 
   (earlier, later) = (before.cells[row][column], after.cells[row][column])
   (below, above) = (later.neighbors.below.exact(), later.neighbors.above.exact())
-  prove later.follows(earlier, after.coins)
   mix_of_equals(
     below,
     below,
@@ -49,12 +48,6 @@ pub proof fn gamble_is_fair(
   mixes_combine(below, above, low, high, odds)
   mix_of_equals(below, below, above, above, mix(low, high, odds), cell.chance_up(before.coins))
   ratio.equality_is_transitive(mixed, mix(if_lost, if_won, odds), averages)
-  ratio.equality_is_transitive(mixed, averages, mix(below, above, mix(low, high, odds)))
-  ratio.equality_is_transitive(
-    mixed,
-    mix(below, above, mix(low, high, odds)),
-    before.average(row, column),
-  )
 }
 
 proof fn mixes_combine(first: Ratio, second: Ratio, low: Ratio, high: Ratio, chance: Ratio) {
@@ -82,11 +75,6 @@ proof fn shares_subtract(first: Ratio, gap: Ratio, low: Ratio, high: Ratio) {
 
   ratio.common_start_cancels(first, high.times(gap), low.times(gap))
   ratio.scaling_distributes(high, low, gap)
-  ratio.equality_is_transitive(
-    difference,
-    high.times(gap).minus(low.times(gap)),
-    high.minus(low).times(gap),
-  )
 }
 
 proof fn shares_add(first: Ratio, gap: Ratio, low: Ratio, gain: Ratio) {
@@ -96,7 +84,6 @@ proof fn shares_add(first: Ratio, gap: Ratio, low: Ratio, gain: Ratio) {
 
   shares = low.times(gap).plus(gain.times(gap))
   prove sum == first.plus(shares)
-  prove shares.equals(low.plus(gain).times(gap))
   ratio.sum_of_equals(sum, first, first, shares, low.plus(gain).times(gap))
 }
 
@@ -112,7 +99,5 @@ proof fn mix_of_equals(
   claim mix(a, b, chance).equals(mix(same_a, same_b, same_chance))
 
   (gap, same_gap) = (b.minus(a), same_b.minus(same_a))
-  ratio.difference_of_equals(gap, b, same_b, a, same_a)
-  ratio.product_of_equals(chance.times(gap), chance, same_chance, gap, same_gap)
   ratio.sum_of_equals(mix(a, b, chance), a, same_a, chance.times(gap), same_chance.times(same_gap))
 }

@@ -48,7 +48,6 @@ proof fn equals_are_as_near(a: Ratio, same_a: Ratio, b: Ratio, same_b: Ratio, di
   claim same_a.is_near(same_b, distance)
 
   ratio.difference_of_equals(a.minus(b), a, same_a, b, same_b)
-  ratio.equals_are_as_small(a.minus(b), same_a.minus(same_b), distance)
 }
 
 proof fn error_is_added(
