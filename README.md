@@ -1,7 +1,8 @@
 # dither
 Rounds exact values up or down at random to a grid, with no drift on average. 2.3 becomes 3 three
 times in ten, and otherwise 2, so tiny updates don't vanish and small errors don't pile up. On an
-evenly spaced grid, it can also keep running totals and subtotals less than one step from the truth.
+evenly spaced grid, it can also keep running totals, subtotals and a table's totals both ways less
+than one step from the truth.
 
 Add it to a Stet program with `stet add PATH/TO/THIS/FOLDER local/dither`, and then:
 
@@ -47,14 +48,57 @@ A grid that makes no sense fails with `BadGrid`.
 | `Sequence(grid)`, then `sequence.round(value, edit bits)` | Rounds values as they arrive. `sequence.drift()` is the running total's error. |
 | `Sequence.round_all(grid, values, edit bits)` | Rounds a list, keeping the total of every run of consecutive values close. |
 | `nested.round(grid, edit bits)` | Rounds a tree of `:value(x)` and `:group(members)`, keeping each `total()` close. |
+| `Table(rows).round(grid, edit bits)` | Rounds a table, keeping its totals close across and down. See Tables. |
 
-The last three take an `EvenGrid`. A value beyond the grid fails with `OutOfRange`, which is
+The last four take an `EvenGrid`. A value beyond the grid fails with `OutOfRange`, which is
 `:too_low(value)` or `:too_high(value)`.
 
-Coordinated results share one random number, so they aren't independent: a row of halves alternates
-up and down. Each is unbiased as long as its value doesn't depend on earlier results. Interest on a
-rounded balance does, so use `grid.round` there if the average matters most. A sequence's totals
-stay close either way.
+Coordinated results aren't independent. Those of a sequence, a list or a tree share one random
+number, so a row of halves alternates up and down. Each is unbiased as long as its value doesn't
+depend on earlier results. Interest on a rounded balance does, so use `grid.round` there if the
+average matters most. A sequence's totals stay close either way.
+
+## Tables
+```stet
+import local/dither { EvenGrid, Fraction, Table }
+import random
+
+fn main() {
+  var rng = random.new(Random.bytes(8).load_le64(0))
+
+  // Three partners share 100.00 a month, for 120 months.
+  owed = Table(List.filled(120, List.filled(3, Fraction(100, 3))))
+  paid = owed.round(EvenGrid(Fraction(1, 100)), edit rng)
+
+  // The spare cent goes to a partner at random, but everything adds up whatever the bits.
+  Console.print("{paid.rows[0][0]}")  // 1667/50 (33.34) a third of the time, and otherwise 3333/100
+  Console.print("{paid.row_totals()[0]}")  // 100
+  Console.print("{paid.column_totals()}")  // [4000, 4000, 4000]
+  Console.print("{paid.total()}")  // 12000
+}
+```
+
+Each cell becomes one of its neighbors with the right average, as a single value does. A total is
+the sum of its cells, and may pass the grid's ends. These are all less than a step from the truth:
+- each row's total, and its running total from the first column;
+- each column's total, and its running total from the first row;
+- the total of the first so many whole rows, or whole columns, and so the grand total.
+
+Other runs and blocks of cells have no such promise. The same table, grid and bits always give the
+same result.
+
+`Table(rows)` fails with `UnevenRow` if the rows differ in length. Its `index` is that of the first
+row to differ from the top one, counting from 0, though its message counts from 1. `round` fails
+with `OutOfRange` for the first cell beyond the grid, reading row by row, before it draws any bits.
+
+A table takes two bits at most on average for each cell that's off the grid, and none for the rest.
+These times are for amounts of four decimals, rounded to cents by an optimized build:
+
+| Rows by columns | Time | Memory |
+|-|-|-|
+| 5,000 by 12, or 12 by 5,000 | 0.3 to 0.4 s | 55 MB |
+| 200 by 200 | 0.2 s | 30 MB |
+| 1,000 by 1,000 | 5 s | 730 MB |
 
 ## Fractions and bits
 A `Fraction` is exact, and of any size. Make one with `Fraction(1, 3)`, `Fraction.parse("0.125")`,
@@ -75,6 +119,8 @@ from outside:
 - **Unrelated denominators in one sequence, list or tree.** Its exact total needs their least common
   multiple, so the time grows with the square of their count. With random 9-digit ones, 10,000
   values take half a second, and 40,000 take six. Decimals and floats share theirs, and stay fast.
+- **Unrelated denominators in a table,** for the same reason. With a 9-digit one for each row, 1,000
+  rows of 12 take 0.3 s, and 5,000 take six. With one for each cell, 200 by 200 takes 24 s.
 - **A float grid whose steps take many digits to write,** near the value or at the end that it's
   past. A million decimal digits take some 30 ms a value, and two billion in effect hang, even for a
   value that's on the grid or beyond it. A wide range of exponents costs nothing, unless you ask for
@@ -97,6 +143,13 @@ For every grid, value and string of bits, of each call that returns:
   on its results is covered by the list, which calls `sequence.round` on each value in turn.
 - A sequence's running total is less than a step from the true one. In a list, so is the total of
   every run, and in nested groups, so is every subtotal and the grand total.
+- A table keeps its shape, and its row, column and grand totals are the exact sums of its cells.
+- **A table's cells don't drift.** It's rounded by a series of two-way gambles. Each is won just when
+  the bits to come spell a number below its odds. Follow every gamble both ways, and weigh them by
+  those odds, and each cell averages exactly its value. proved.stet says so of the steps that
+  `round` calls. That `round` gives each gamble its own bits, and acts on its result, is only tested.
+- A table is refused just when its rows differ in length or a cell is beyond the grid, and for the
+  first such row or cell. It has then drawn no bits.
 - A tree keeps its shape, and `Nested.group_of` keeps its values in order.
 - A call never succeeds for a value beyond the grid. `OutOfRange` names one of the call's values,
   which is past every grid value on the side that it says.
@@ -107,6 +160,10 @@ For every grid, value and string of bits, of each call that returns:
 - Adding, subtracting, multiplying, dividing and comparing fractions is exact.
 
 Where those proofs stop:
+- **A table's totals are checked on every call.** It's proved that a table which passes the check has
+  every total listed under Tables within a step, and `round` would panic before it returned any
+  other. That it never has to is only tested. The same goes for the smaller checks along the way,
+  such as that no cell is left undecided.
 - That your bits are fair and independent is assumed, and so are the claims of `big` and `random`.
 - The claims about bits cover a source that says which number it spells, as `ByteBits` and
   `random.Rng` do. Your own source runs the same code, but they say nothing of it unless you give it
@@ -117,7 +174,12 @@ Where those proofs stop:
 ## What's only tested
 - **That a call returns,** and takes two bits a value at most on average. The tests try every string
   of bits, to a length of at least 40, and add up each result's chance exactly. That checks the odds
-  a second time, including those whose denominators take hundreds of bits.
+  a second time, including those whose denominators take hundreds of bits. For tables, they also
+  follow every gamble both ways, in all the small tables of halves, thirds and fifths and in others.
+- That a table which is wholly on the grid draws no bits, and that more bytes after the same ones
+  give the same table.
+- A table's speed. test/large_tables.stet fails if 5,000 by 12, 12 by 5,000 or 200 by 200 takes more
+  than ten seconds.
 - That values which are rounded alone, one after another, never share a bit.
 - That the four ready-made formats match the standard ones.
 - That the value which a list or a tree is refused for is its first that's out of range.

@@ -2,6 +2,7 @@
 
 import dither {
   BitSource, ByteBits, EvenGrid, FloatGrid, Fraction, Grid, ListedGrid, Nested, OutOfBits, Sequence,
+  Table, UnevenRow,
 }
 
 type SystemBits {}
@@ -65,4 +66,23 @@ test "a refusal says which end the value is beyond" {
     and "{low}" == "-1/2 is out of range: it's below the grid's lowest value"
   expect grid.neighbors(Fraction(3, 2)) fails high
     and "{high}" == "3/2 is out of range: it's above the grid's highest value"
+}
+
+test "a table adds up both ways with a user's own source of bits" {
+  var bits = SystemBits {}
+  owed = Table(List.filled(120, List.filled(3, Fraction(100, 3))))
+  paid = owed.round(EvenGrid(Fraction(1, 100)), edit bits)
+  expect paid != owed and [Fraction(3333, 100), Fraction(3334, 100)].has(paid.rows[0][0])
+  expect paid.row_totals() == List.filled(120, Fraction(100))
+  expect "{paid.column_totals()}" == "[4000, 4000, 4000]" and paid.total() == Fraction(12_000)
+}
+
+test "a user can tell which row has the wrong length, even if a cell is out of range too" {
+  grid = EvenGrid(Fraction(5), Fraction(2), lowest: Fraction(-8), highest: Fraction(12))
+  cells: List<List<Int>> = [[0, 13], [2, 7], [2], []]
+  rows = cells.map(row => row.map(cell => Fraction(cell)))
+  var no_bits = ByteBits([])
+  var refused_row: Int? = none
+  _ = Table(rows).round(grid, edit no_bits) catch UnevenRow(uneven) { refused_row = uneven.index }
+  expect refused_row == 2
 }
