@@ -4,8 +4,7 @@
 // row and leaves along its column, so the links along each line carry its running totals. One more
 // row and column make every line's total whole, and their own running totals stand for those of
 // whole columns and whole rows. Every cell and total that matters is then a link, and rounding the
-// links with each node kept balanced moves none of them by a whole step. The network is from Doerr,
-// Friedrich, Klein and Osbild, "Unbiased Matrix Rounding" (2006).
+// links with each node kept balanced moves none of them by a whole step.
 //
 // Cells are added one at a time, and a Forest breaks each cycle as it forms. A balanced node can't
 // have just one link, so once every line has ended there are no leaves, and every coin has landed.
