@@ -1,14 +1,19 @@
 # Notes
 
 ## Open questions
-None.
+1. **May a batch take more than a byte for each value, to stay exact?** Its ticket says that n values
+   take n bytes, but no fixed count of bits gives odds of 1/3, which rule 3 needs. At those odds, 0 to
+   84 go up and 86 to 255 go down, and sending 85 either way would drift by 1/768 or 1/384 of a step.
+   An update of 1/1000 of a step would vanish, or count nearly four times over. Rule 3 is kept, so such a
+   tie is broken by the batch's other bytes, and the batch only takes more if they all tie too. For
+   each value, that's one string of n bytes in 256^n at most. Is that what's wanted?
 
 ## Rules that must always hold
 1. A value that's on the grid never changes, and nor does such a cell of a table.
 2. Any other value or cell becomes the grid value just below it or the one just above it.
 3. Rounding doesn't drift: with fair bits, each value's average result is exactly that value, whether
-   it's rounded alone, in a sequence, in a group or in a table. In a sequence, that's for a value
-   that doesn't depend on the earlier results.
+   it's rounded alone, in a batch, in a sequence, in a group or in a table. In a sequence, that's for
+   a value that doesn't depend on the earlier results.
 4. Along a sequence, the running total is always less than one step from the true one. In a list, so
    is the total of every run of consecutive values.
 5. In nested groups, every subtotal and the grand total is less than one step from the true one.
@@ -18,6 +23,7 @@ None.
    - each row's total, and its running total from the first column up to any column;
    - each column's total, and its running total from the first row down to any row;
    - the total of the first so many whole rows, or whole columns, and so the grand total.
+8. With the same bits, changing one value of a batch never changes another value's result.
 
 ## Other rules
 - A sequence keeps its total close even when a value depends on its earlier results, as interest on
@@ -30,6 +36,13 @@ None.
   however slightly. Its radix, digits and exponents are 32-bit numbers.
 - A listed grid may repeat a value, and may have just one. It can't be empty.
 - A list or a tree fails at its first value that's out of range, and the bits drawn so far stay used.
+- A batch takes a byte for each value, in order, even for one that's on the grid. A byte's first bit
+  is its highest. At a chance p of going up, the value goes up if byte + 1 <= 256p, and down if
+  byte >= 256p.
+- A byte between those is a tie. The value then reads the batch's later bytes as further digits, and
+  then its earlier ones. Only if all of them tie does the batch draw more, a whole byte at a time.
+- A batch is refused for its first value that's out of range, and then draws no bits. Nor does an
+  empty one. If the bits run out there's no partial batch. A batch promises nothing of its totals.
 - A table whose rows differ in length is refused for the first row that differs from the top one.
   Otherwise it's refused for its first cell that's out of range, reading row by row. A refused table
   draws no bits.
