@@ -5,8 +5,8 @@
 //     price = cents.round(Fraction(10, 3), edit rng)  // 3.34 a third of the time, and otherwise 3.33
 //     shares = Sequence.round_all(cents, List.filled(3, Fraction(10, 3)), edit rng)  // 10.00 in all
 //
-// Import `Grid` along with the kind of grid that you use, since `round` and `neighbors` belong to
-// it.
+// Import `Grid` along with the kind of grid that you use, since `round`, `round_batch` and
+// `neighbors` belong to it.
 
 pub module
 
@@ -23,7 +23,7 @@ import ./src/tables
 
 pub type Fraction = fraction.Fraction
 
-// Rounding one value.
+// Rounding one value, or a batch of them that each have their own byte.
 pub trait Grid = grid.Grid
 pub type EvenGrid = even.EvenGrid
 pub type FloatGrid = floating.FloatGrid

@@ -33,7 +33,6 @@ test "more bytes are only drawn if all of the batch's tie, and then only once" {
 }
 
 test "of all pairs of bytes, each value gets its exact share, and just one pair is a tie" {
-  set_time_limit(120s)
   (top, bottom) = each((1, 3), (1, 1000))
   (at, limit) = (each(0..2), Fraction(top, bottom))
   var ups = 0, ties = 0

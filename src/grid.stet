@@ -1,5 +1,6 @@
 // What every kind of grid has in common: finding a value's neighbors, and choosing between them.
 
+import ./batch { BatchBytes }
 import ./bits { BitSource, is_spelled_by }
 import ./fraction { Fraction }
 import ./ratio { Ratio, order_is_transitive, whole }
@@ -46,6 +47,23 @@ pub fn Grid.round<B: BitSource>(self, value: Fraction, edit bits: B) -> Fraction
   proof @neighbors_are_roundings(value.exact(), neighbors)
   var threshold = Threshold()
   neighbors.choose(edit threshold, edit bits)
+}
+
+// Rounds each value with a byte of its own, so that with the same bits, changing one value never
+// changes another's result. The odds are exact: if a byte ties with them, the batch's other bytes
+// decide, and more are only drawn if those all tie too. Nothing is promised of the totals.
+//
+// It fails for the first value that's out of range, before it draws any bits.
+pub fn Grid.round_batch<B: BitSource>(self, values: [Fraction], edit bits: B) -> List<Fraction>
+    fails OutOfRange | B.Failure {
+  choices = values.map(value => @neighbors(value))
+  var bytes = BatchBytes.draw(values.size, edit bits), results = List<Fraction>()
+  for at, neighbors in choices {
+    is_up = bytes.is_below(at, neighbors.chance_up, edit bits)
+    results.push(if is_up { neighbors.above } else { neighbors.below })
+  }
+
+  results
 }
 
 // Whether `rounded` is on the grid, and `value` gets there without passing or leaving a grid value.
