@@ -107,6 +107,23 @@ pub fn pay_to_date<B: BitSource>(
   paid
 }
 
+// However many weights share a batch, rounding them to floats never flips a sign.
+pub fn round_weights<B: BitSource>(
+  grid: FloatGrid,
+  weights: [Fraction],
+  edit bits: B,
+) -> List<Fraction> fails OutOfRange | B.Failure {
+  claim if succeeds {
+    result.size == weights.size and every at, weight in weights {
+      (if weight.exact().top >= 0 { result[at].exact().top >= 0 })
+        and if weight.exact().top <= 0 { result[at].exact().top <= 0 }
+    }
+  }
+
+  proof grid.has_zero(whole(0))
+  grid.round_batch(weights, edit bits)
+}
+
 // Rounding doesn't drift. Each function below rounds once for every string of `length` bits, and
 // all of its results together are off by less than one step. So their average is off by less than
 // step / 2^length, which leaves no room for a bias as the strings get longer.

@@ -56,14 +56,53 @@ pub fn Grid.round<B: BitSource>(self, value: Fraction, edit bits: B) -> Fraction
 // It fails for the first value that's out of range, before it draws any bits.
 pub fn Grid.round_batch<B: BitSource>(self, values: [Fraction], edit bits: B) -> List<Fraction>
     fails OutOfRange | B.Failure {
-  choices = values.map(value => @neighbors(value))
+  claim (fails OutOfRange) == any value in values { not @covers(value.exact()) }
+  claim if fails OutOfRange(problem) {
+    @refuses_first(values, problem) and identical(bits, old bits)
+  }
+
+  claim if succeeds {
+    result.size == values.size and every at, value in values { @may_become(value, result[at]) }
+  }
+
+  choices = @all_neighbors(values)
   var bytes = BatchBytes.draw(values.size, edit bits), results = List<Fraction>()
   for at, neighbors in choices {
+    invariant results.size == at and every i in 0..at { @may_become(values[i], results[i]) }
+
     is_up = bytes.is_below(at, neighbors.chance_up, edit bits)
     results.push(if is_up { neighbors.above } else { neighbors.below })
   }
 
   results
+}
+
+fn Grid.all_neighbors(self, values: [Fraction]) -> List<Neighbors> fails OutOfRange {
+  claim succeeds == every value in values { @covers(value.exact()) }
+  claim if fails OutOfRange(problem) { @refuses_first(values, problem) }
+  claim if succeeds {
+    result.size == values.size and every at, value in values {
+      result[at] == @neighbors(value)
+        and @may_become(value, result[at].below)
+        and @may_become(value, result[at].above)
+    }
+  }
+
+  var found = List<Neighbors>()
+  for at, value in values {
+    invariant found.size == at and every i in 0..at {
+      @covers(values[i].exact())
+        and found[i] == @neighbors(values[i])
+        and @may_become(values[i], found[i].below)
+        and @may_become(values[i], found[i].above)
+    }
+
+    neighbors = @neighbors(value)
+    proof @neighbors_are_roundings(value.exact(), neighbors)
+    found.push(neighbors)
+  }
+
+  found
 }
 
 // Whether `rounded` is on the grid, and `value` gets there without passing or leaving a grid value.
@@ -76,6 +115,12 @@ pub spec fn Grid.rounds_to(self, value: Ratio, rounded: Ratio) -> Bool {
   }
 }
 
+// Whether `rounded` is a neighbor of the value, and the value itself if that's on the grid.
+pub spec fn Grid.may_become(self, value: Fraction, rounded: Fraction) -> Bool {
+  @rounds_to(value.exact(), rounded.exact())
+    and if @has(value.exact()) { rounded.exact().equals(value.exact()) }
+}
+
 // Whether a refusal names this value, and it's past every grid value on the side that's named. This
 // doesn't use `covers`, so it would catch a grid that misstates its own ends.
 pub spec fn Grid.rightly_refuses(self, value: Fraction, problem: OutOfRange) -> Bool {
@@ -86,6 +131,15 @@ pub spec fn Grid.rightly_refuses(self, value: Fraction, problem: OutOfRange) -> 
     :too_high(named) => named == value and every point: Ratio {
       if @has(point) { point.is_below(value.exact()) }
     }
+  }
+}
+
+// Whether a refusal is for the first of these values that's out of range.
+pub spec fn Grid.refuses_first(self, values: [Fraction], problem: OutOfRange) -> Bool {
+  any at, value in values {
+    (every earlier in values[..at] { @covers(earlier.exact()) })
+      and not @covers(value.exact())
+      and @rightly_refuses(value, problem)
   }
 }
 
