@@ -1,6 +1,6 @@
 // What every kind of grid has in common: finding a value's neighbors, and choosing between them.
 
-import ./batch { BatchBytes }
+import ./batch { BatchBytes, own_number }
 import ./bits { BitSource, is_spelled_by }
 import ./fraction { Fraction }
 import ./ratio { Ratio, order_is_transitive, whole }
@@ -65,10 +65,28 @@ pub fn Grid.round_batch<B: BitSource>(self, values: [Fraction], edit bits: B) ->
     result.size == values.size and every at, value in values { @may_become(value, result[at]) }
   }
 
+  // A value goes up just when its own number is below its chance. No other value has a say in that.
+  claim if succeeds {
+    every number: Ratio {
+      if is_spelled_by(number, old bits) {
+        every at, value in values {
+          result[at] == @neighbors(value).chosen_by(own_number(number, at, values.size))
+        }
+      }
+    }
+  }
+
   choices = @all_neighbors(values)
   var bytes = BatchBytes.draw(values.size, edit bits), results = List<Fraction>()
   for at, neighbors in choices {
     invariant results.size == at and every i in 0..at { @may_become(values[i], results[i]) }
+    invariant bytes.count == values.size and every number: Ratio {
+      if is_spelled_by(number, old bits) {
+        bytes.spells(bits, number) and every i in 0..at {
+          results[i] == choices[i].chosen_by(own_number(number, i, values.size))
+        }
+      }
+    }
 
     is_up = bytes.is_below(at, neighbors.chance_up, edit bits)
     results.push(if is_up { neighbors.above } else { neighbors.below })
