@@ -3,7 +3,8 @@
 // These claims are about the harm that a user fears, and not about how the package avoids it. Those
 // that take a ByteBits hold for every string of bits, fair or not.
 
-import ./src/bits { BitSource, ByteBits }
+import ./src/batch { byte_at, own_byte_comes_first }
+import ./src/bits { BitSource, ByteBits, is_spelled_by }
 import ./src/coins { Gamble }
 import ./src/even {
   EvenGrid, any_step_is_an_origin, is_on_step, near_steps_are_equal, steps_add_up,
@@ -122,6 +123,51 @@ pub fn round_weights<B: BitSource>(
 
   proof grid.has_zero(whole(0))
   grid.round_batch(weights, edit bits)
+}
+
+// Two runs on the same bits agree about a value that they share, whatever the other values are.
+pub fn compare_runs<G: Grid, B: BitSource + Copy>(
+  grid: G,
+  values: [Fraction],
+  changed: [Fraction],
+  at: Size,
+  bits: B,
+) -> (Fraction, Fraction) fails OutOfRange | B.Failure {
+  require at < values.size, changed.size == values.size, changed[at] == values[at]
+  claim if succeeds {
+    every number: Ratio {
+      if is_spelled_by(number, bits) { result.0 == result.1 }
+    }
+  }
+
+  var first_bits = copy bits, second_bits = copy bits
+  first = grid.round_batch(values, edit first_bits)
+  second = grid.round_batch(changed, edit second_bits)
+  (first[at], second[at])
+}
+
+// Anyone who has a batch's bytes can tell a value's result from its own byte, unless that's a tie.
+pub fn round_by_own_byte<G: Grid, B: BitSource>(
+  grid: G,
+  values: [Fraction],
+  at: Size,
+  edit bits: B,
+) -> Fraction fails OutOfRange | B.Failure {
+  require at < values.size
+  claim if succeeds {
+    neighbors = grid.neighbors(values[at])
+    ups = whole(256).times(neighbors.chance_up.exact())
+    every number: Ratio {
+      if is_spelled_by(number, old bits) {
+        (if whole(byte_at(number, at) + 1).is_at_most(ups) { result == neighbors.above })
+          and if ups.is_at_most(whole(byte_at(number, at))) { result == neighbors.below }
+      }
+    }
+  }
+
+  neighbors = grid.neighbors(values[at])
+  proof own_byte_comes_first(at, values.size, neighbors.chance_up.exact())
+  grid.round_batch(values, edit bits)[at]
 }
 
 // Rounding doesn't drift. Each function below rounds once for every string of `length` bits, and

@@ -40,3 +40,11 @@ test "over every way that a table's gambles can go, a cell averages its value" {
   average = average_in_table(cells, EvenGrid(Fraction(1, 2), Fraction(1)), row, column)
   expect average == cells.rows[row][column]
 }
+
+test "two runs agree about a value whose byte ties, though the one before it only ties in one" {
+  (third, grid) = (Fraction(1, 3), EvenGrid(Fraction(1)))
+  (last, expected) = each((u8(0), Fraction(1)), (u8(255), Fraction(0)))
+  var bits = ByteBits([85, 85, last])
+  expect compare_runs(grid, [third, third], [Fraction(5), third], 1, bits) == (expected, expected)
+  expect round_by_own_byte(grid, [third, third, third], 2, edit bits) == expected
+}

@@ -12,7 +12,7 @@
 
 import ./bits { BitSource, is_spelled_by }
 import ./fraction { Fraction }
-import ./ratio { Ratio, whole }
+import ./ratio { Ratio, Whole, whole }
 
 // The first `count` bytes are the values' own. Any others were drawn to break ties.
 pub type BatchBytes { pub readonly count: Size, bytes: List<u8> }
@@ -174,4 +174,25 @@ proof fn digit_is_compared(place: Int, at: Int, count: Int, limit: Ratio) {
       and (if is_in_unit(number) and rest.top <= 0 { not is_below })
       and if is_in_unit(number) and rest.top >= rest.bottom { is_below }
   }
+}
+
+// A value's number starts with its own byte, so that settles all but a tie.
+pub proof fn own_byte_comes_first(at: Int, count: Int, limit: Ratio) {
+  require 0 <= at < count
+  claim every number: Ratio {
+    (byte, is_below) = (byte_at(number, at), own_number(number, at, count).is_below(limit))
+    if is_in_unit(number) {
+      (if whole(byte + 1).is_at_most(whole(256).times(limit)) { is_below })
+        and if whole(256).times(limit).is_at_most(whole(byte)) { not is_below }
+    }
+  }
+
+  digit_is_compared(0, at, count, limit)
+}
+
+// A value's number never has one of the source's bytes twice, so it's as fair as they are.
+pub proof fn no_byte_is_read_twice(first: Whole, second: Whole, at: Size, count: Size) {
+  require at < count, 0 <= first.value < second.value
+  claim source_place(first.value, at, count) >= 0
+  claim source_place(first.value, at, count) != source_place(second.value, at, count)
 }

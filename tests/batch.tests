@@ -108,10 +108,15 @@ test "each value rounds as it would alone, with the batch's bytes read from its 
   var bits = ByteBits(bytes)
   results = wholes.round_batch(values, edit bits)
   expect results.size == values.size
+  var needed = values.size
   for at, value in values {
     var own = ByteBits(concat([bytes[at..values.size], bytes[..at], bytes[values.size..]]))
     expect results[at] == wholes.round(value, edit own)
+    needed = max(needed, own.used.ceil_div(8))
   }
+
+  // It only takes a further byte if some value can't be settled without it.
+  expect bits.used == 8 * needed
 }
 
 test "changing a value never changes another's result, even among ties" (
