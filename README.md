@@ -43,7 +43,8 @@ A grid that makes no sense fails with `BadGrid`.
 ## Rounding
 | Call | What it does |
 |-|-|
-| `grid.round(value, edit bits)` | Rounds one value. Import `Grid` to call this or the next. |
+| `grid.round(value, edit bits)` | Rounds one value. Import `Grid` to call this or the next two. |
+| `grid.round_batch(values, edit bits)` | Rounds a list with a byte for each value, so that changing one never moves another. See Batches. |
 | `grid.neighbors(value)` | Returns `below`, `above` and the exact `chance_up`, with nothing random. |
 | `Sequence(grid)`, then `sequence.round(value, edit bits)` | Rounds values as they arrive. `sequence.drift()` is the running total's error. |
 | `Sequence.round_all(grid, values, edit bits)` | Rounds a list, keeping the total of every run of consecutive values close. |
@@ -57,6 +58,43 @@ Coordinated results aren't independent. Those of a sequence, a list or a tree sh
 number, so a row of halves alternates up and down. Each is unbiased as long as its value doesn't
 depend on earlier results. Interest on a rounded balance does, so use `grid.round` there if the
 average matters most. A sequence's totals stay close either way.
+
+## Batches
+```stet
+import local/dither { ByteBits, EvenGrid, Fraction, Grid }
+
+fn main() {
+  wholes = EvenGrid(Fraction(1))
+  bytes: List<u8> = [0, 200, 191]  // Draw these at random, and keep them to compare runs.
+
+  var values: List<Fraction> = [Fraction(5), Fraction(5, 2), Fraction(-5, 4)]
+  var bits = ByteBits(bytes)
+  Console.print("{wholes.round_batch(values, edit bits)}")  // [5, 2, -1]
+
+  // With the same bytes, only the value that changed can move.
+  values[0] = Fraction(21, 4)
+  bits = ByteBits(bytes)
+  Console.print("{wholes.round_batch(values, edit bits)}")  // [6, 2, -1]
+}
+```
+
+A batch takes any grid and any source of bits. Each value takes the source's next eight bits, even
+if it's on the grid, and reads them as a byte with the first bit highest. Low bytes send it up: at a
+chance of 1/4, those are 0 to 63. The next call carries on after the last byte. Nothing is promised
+of a batch's totals.
+
+The odds are exact, even if they aren't a whole number of 256ths. At 1/3, 0 to 84 go up, 86 to 255
+go down, and 85 is a tie, which has to go up a third of the time. So the value reads on, through the
+batch's later bytes and then its earlier ones, as further digits of its number. It follows that:
+- Changing another value never moves a result, but changing another value's byte can, after a tie.
+  So the results aren't quite independent.
+- **If every byte of the batch ties, it takes more,** a byte at a time, and the next call starts that
+  much later. For each value of a batch of n, the chance is 1 in 256^n at most: 1 in 256 for a batch
+  of one, and 1 in 4 billion for a batch of four. So give a very small batch some spare bytes.
+
+`round_batch` fails with `OutOfRange` for the first value beyond the grid, before it draws any bits.
+If the bits run out, it fails as a list does, with no partial results. A million values take about
+2 s and 500 MB to round to bfloat16.
 
 ## Tables
 ```stet
@@ -106,8 +144,8 @@ A `Fraction` is exact, and of any size. Make one with `Fraction(1, 3)`, `Fractio
 `to_float`.
 
 `bits` is a `random.Rng`, a `ByteBits(bytes)` or your own `BitSource`, which has the one method
-`next_bit`. Bits are drawn only until the result is settled, which takes two at most on average, so
-even odds of 1/3 are exact. It follows that:
+`next_bit`. Outside a batch, bits are drawn only until the result is settled, which takes two at
+most on average, so even odds of 1/3 are exact. It follows that:
 - A `ByteBits` can fail with `OutOfBits`. Run the work again with the same bytes followed by more,
   since a retry with new ones would be biased. A `Sequence` remembers its bits, so its `round` just
   needs the same value and the further bytes.
@@ -126,6 +164,7 @@ from outside:
   value that's on the grid or beyond it. A wide range of exponents costs nothing, unless you ask for
   `largest()`.
 - **Bytes that spell out the odds.** The time grows with the square of their size: 40 KB take 5 s.
+  In a batch, 10,000 thirds whose bytes are all 85 take 3 s.
 - **Deep groups.** They're walked by recursion, which has handled 100,000 levels, and ran out of
   stack and panicked at 300,000.
 
@@ -143,6 +182,11 @@ For every grid, value and string of bits, of each call that returns:
   on its results is covered by the list, which calls `sequence.round` on each value in turn.
 - A sequence's running total is less than a step from the true one. In a list, so is the total of
   every run, and in nested groups, so is every subtotal and the grand total.
+- **In a batch, changing one value never changes another's result,** if both runs return. A value
+  goes up just when its own number is below `chance_up`. That number starts with its own byte, which
+  settles all but a tie, and it has none of the source's bytes twice, so it's as fair as they are.
+- A batch has a result for each value, in order. It's refused just when a value is beyond the grid,
+  and for the first such value. It has then drawn no bits.
 - A table keeps its shape, and its row, column and grand totals are the exact sums of its cells.
 - **A table's cells don't drift.** It's rounded by a series of two-way gambles. Each is won just when
   the bits to come spell a number below its odds. Follow every gamble both ways, and weigh them by
@@ -172,10 +216,15 @@ Where those proofs stop:
   listed grid's values have been sorted.
 
 ## What's only tested
-- **That a call returns,** and takes two bits a value at most on average. The tests try every string
-  of bits, to a length of at least 40, and add up each result's chance exactly. That checks the odds
-  a second time, including those whose denominators take hundreds of bits. For tables, they also
-  follow every gamble both ways, in all the small tables of halves, thirds and fifths and in others.
+- **That a call returns,** and takes two bits a value at most on average, unless it's a batch. The
+  tests try every string of bits, to a length of at least 40, and add up each result's chance
+  exactly. That checks the odds a second time, including those whose denominators take hundreds of
+  bits. For tables, they also follow every gamble both ways, in all the small tables of halves,
+  thirds and fifths and in others.
+- That a batch takes just a byte for each value, or as few more as it can if they all tie, and that
+  the next call carries on from there.
+- A batch's average, as a count of results. The tests try all 65,536 pairs of bytes for a batch of
+  two, and compare larger batches with `grid.round`.
 - That a table which is wholly on the grid draws no bits, and that more bytes after the same ones
   give the same table.
 - A table's speed. test/large_tables.stet fails if 5,000 by 12, 12 by 5,000 or 200 by 200 takes more

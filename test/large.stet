@@ -1,11 +1,12 @@
 // Runs large inputs through the built package, and prints how long each took.
 
-import dither { EvenGrid, FloatGrid, Fraction, Grid, ListedGrid, Nested, Sequence }
+import dither { ByteBits, EvenGrid, FloatGrid, Fraction, Grid, ListedGrid, Nested, Sequence }
 import random
 
 const count = 200_000
 
 data Missed { error: Fraction }
+data WrongBitCount { used: Int }
 
 fn main() {
   var rng = random.new(1)
@@ -18,6 +19,20 @@ fn main() {
   timed("listed grid", () => {
     grid = ListedGrid(List.filled_by(100_001, n => Fraction(10 * (n * 7919 % 100_001))))
     round_each(grid, values, Fraction(15_000), edit rng)
+  })
+
+  timed("batch in bfloat16", () => {
+    var bits = ByteBits(rng.bytes(count))
+    results = FloatGrid.bfloat16().round_batch(values, edit bits)
+    if bits.used != 8 * count { fail WrongBitCount { used: bits.used } }
+    check_near(Fraction.sum(results), Fraction.sum(values), Fraction(2_000_000))
+  })
+
+  // Each value reads all of the batch's bytes, and then the one after them sends it up.
+  timed("batch of 2,000 whose bytes all tie", () => {
+    var bits = ByteBits(List.filled(2_000, u8(85)) + [0])
+    results = cents.round_batch(List.filled(2_000, Fraction(10, 3)), edit bits)
+    check_near(Fraction.sum(results), Fraction(6_680), cents.step)
   })
 
   timed("sequence", () => round_together(cents, values, edit rng))
