@@ -69,26 +69,39 @@ pub fn BatchBytes.is_below<B: BitSource>(edit self, at: Size, limit: Fraction, e
       }
     }
 
-    if place == @bytes.size { @bytes.push(next_byte(edit bits)) }
-    digit = @bytes[position(at, place, @count)]
-    proof digit_is_compared(place, at, @count, Ratio {
-      top: rest.value(),
-      bottom: limit.denominator.value(),
-    })
-
+    digit = @digit(at, place, edit bits)
+    spec before = Ratio { top: rest.value(), bottom: limit.denominator.value() }
     rest = rest.mul_int(256).sub(limit.denominator.mul_int(digit))
+    spec after = Ratio { top: rest.value(), bottom: limit.denominator.value() }
+    proof digit_is_compared(place, at, @count, digit, before, after)
+    prove every number: Ratio {
+      if (old self).spells(old bits, number) {
+        is_below = own_number(number, at, @count).is_below(limit.exact())
+        (if after.top <= 0 { not is_below }) and if after.top >= after.bottom { is_below }
+      }
+    }
+
     if rest.sign() <= 0 { return false }
     if rest.compare(limit.denominator) >= 0 { return true }
     place += 1
   }
 }
 
-// Returns which of the source's bytes is the digit at `place`, in the number of the value at `at`.
-fn position(at: Size, place: Int, count: Size) -> Int {
-  proved require at < count, place >= 0
-  claim result == source_place(place, at, count)
+// Returns the digit at `place` in the number of the value at `at`, and draws it if nobody has yet.
+fn BatchBytes.digit<B: BitSource>(edit self, at: Size, place: Int, edit bits: B) -> u8
+    fails B.Failure {
+  proved require at < @count, 0 <= place <= @bytes.size
+  claim @count == old @count
+  claim if succeeds {
+    place < @bytes.size and every number: Ratio {
+      if (old self).spells(old bits, number) {
+        @spells(bits, number) and result == byte_at(number, source_place(place, at, @count))
+      }
+    }
+  }
 
-  if place < count { (at + place) % count } else { place }
+  if place == @bytes.size { @bytes.push(next_byte(edit bits)) }
+  if place < @count { @bytes[(at + place) % @count] } else { @bytes[place] }
 }
 
 fn next_byte<B: BitSource>(edit bits: B) -> u8 fails B.Failure {
@@ -165,15 +178,32 @@ spec fn is_in_unit(number: Ratio) -> Bool { 0 <= number.top < number.bottom }
 
 // One digit moves the comparison on to the later ones, which settles it unless that limit is
 // between 0 and 1.
-proof fn digit_is_compared(place: Int, at: Int, count: Int, limit: Ratio) {
-  require 0 <= at < count, place >= 0
+proof fn digit_is_compared(place: Int, at: Int, count: Int, digit: Int, limit: Ratio, rest: Ratio) {
+  require 0 <= at < count, place >= 0, rest == shifted(limit, 256, digit)
   claim every number: Ratio {
     is_below = own_digits_from(place, number, at, count).is_below(limit)
-    rest = shifted(limit, 256, byte_at(number, source_place(place, at, count)))
-    is_below == own_digits_from(place + 1, number, at, count).is_below(rest)
-      and (if is_in_unit(number) and rest.top <= 0 { not is_below })
-      and if is_in_unit(number) and rest.top >= rest.bottom { is_below }
+    if is_in_unit(number) and digit == byte_at(number, source_place(place, at, count)) {
+      is_below == own_digits_from(place + 1, number, at, count).is_below(rest)
+        and (if rest.top <= 0 { not is_below })
+        and if rest.top >= rest.bottom { is_below }
+    }
+  } by {
+    (own, later) =
+      (own_digits_from(place, number, at, count), own_digits_from(place + 1, number, at, count))
+    later_digits_decide(own, digit, later, limit)
   }
+}
+
+proof fn later_digits_decide(number: Ratio, digit: Int, later: Ratio, limit: Ratio) {
+  spec rest = shifted(limit, 256, digit)
+
+  require is_in_unit(later)
+  require later == shifted(number, 256, digit)
+    or number == Ratio { top: digit * later.bottom + later.top, bottom: 256 * later.bottom }
+
+  claim number.is_below(limit) == later.is_below(rest)
+  claim if rest.top <= 0 { not later.is_below(rest) }
+  claim if rest.top >= rest.bottom { later.is_below(rest) }
 }
 
 // A value's number starts with its own byte, so that settles all but a tie.
@@ -185,9 +215,10 @@ pub proof fn own_byte_comes_first(at: Int, count: Int, limit: Ratio) {
       (if whole(byte + 1).is_at_most(whole(256).times(limit)) { is_below })
         and if whole(256).times(limit).is_at_most(whole(byte)) { not is_below }
     }
+  } by {
+    own_byte = byte_at(number, at)
+    digit_is_compared(0, at, count, own_byte, limit, shifted(limit, 256, own_byte))
   }
-
-  digit_is_compared(0, at, count, limit)
 }
 
 // A value's number never has one of the source's bytes twice, so it's as fair as they are.
