@@ -1,12 +1,13 @@
 # Notes
 
 ## Open questions
-1. **May a batch take more than a byte for each value, to stay exact?** Its ticket says that n values
-   take n bytes, but no fixed count of bits gives odds of 1/3, which rule 3 needs. At those odds, 0 to
-   84 go up and 86 to 255 go down, and sending 85 either way would drift by 1/768 or 1/384 of a step.
-   An update of 1/1000 of a step would vanish, or count nearly four times over. Rule 3 is kept, so such a
-   tie is broken by the batch's other bytes, and the batch only takes more if they all tie too. For
-   each value, that's one string of n bytes in 256^n at most. Is that what's wanted?
+1. **May a batch take more than a byte for each value, to stay exact?** Its ticket says that n
+   values take n bytes, but no fixed count of bits gives odds of 1/3, which rule 3 needs. At those
+   odds, 0 to 84 go up and 86 to 255 go down, and sending 85 either way would drift by 1/768 or
+   1/384 of a step. An update of 1/1000 of a step would vanish, or count nearly four times over.
+   Rule 3 is kept, so such a tie is broken by the batch's other bytes, and the batch only takes more
+   if they all tie too. For each value, that's one string of n bytes in 256^n at most. Is that
+   what's wanted?
 
 ## Rules that must always hold
 1. A value that's on the grid never changes, and nor does such a cell of a table.
