@@ -169,51 +169,55 @@ from outside:
   stack and panicked at 300,000.
 
 ## What's proved
-For every grid, value and string of bits, of each call that returns:
+These hold for every grid and value, of each call that returns.
+
+Whatever the bits:
 - A value on the grid never changes, and any other becomes the grid value just below or just above.
 - The odds that `neighbors` reports average out to exactly the value.
-- **The bits decide the side, with those odds.** Read them as the binary digits of a number from 0
-  to 1. `grid.round` goes up just when that number is below `chance_up`. In a sequence, a list or a
-  tree, that one number fixes every result, and a `Sequence` keeps it when its bits run out.
-- **Rounding doesn't drift.** Round a value once for each of the 2^n strings of n bits, each
-  followed by zeros. The results' average is less than 1/2^n of the gap between its neighbors from
-  the value, whether it's alone, in a list or in a tree. proved.stet says so of real calls for n up
-  to 48, as many as a list holds, by a lemma that has no limit. A stream whose values don't depend
-  on its results is covered by the list, which calls `sequence.round` on each value in turn.
 - A sequence's running total is less than a step from the true one. In a list, so is the total of
   every run, and in nested groups, so is every subtotal and the grand total.
-- **In a batch, changing one value never changes another's result,** if both runs return. A value
-  goes up just when its own number is below `chance_up`. That number starts with its own byte, which
-  settles all but a tie, and it has none of the source's bytes twice, so it's as fair as they are.
-- A batch has a result for each value, in order. It's refused just when a value is beyond the grid,
-  and for the first such value. It has then drawn no bits.
-- A table keeps its shape, and its row, column and grand totals are the exact sums of its cells.
-- **A table's cells don't drift.** It's rounded by a series of two-way gambles. Each is won just when
-  the bits to come spell a number below its odds. Follow every gamble both ways, and weigh them by
-  those odds, and each cell averages exactly its value. proved.stet says so of the steps that
-  `round` calls. That `round` gives each gamble its own bits, and acts on its result, is only tested.
-- A table is refused just when its rows differ in length or a cell is beyond the grid, and for the
-  first such row or cell. It has then drawn no bits.
-- A tree keeps its shape, and `Nested.group_of` keeps its values in order.
+- On a grid through 0, a list whose total is a whole number of steps keeps exactly that total.
+- Rounding to a float never flips a sign.
+- A batch has a result for each value, in order. A tree or a table keeps its shape, and
+  `Nested.group_of` keeps its values in order.
+- A table's row, column and grand totals are the exact sums of its cells.
 - A call never succeeds for a value beyond the grid. `OutOfRange` names one of the call's values,
   which is past every grid value on the side that it says.
-- On a grid through 0, a list whose total is a whole number of steps keeps exactly that total.
-  Rounding to a float never flips a sign.
-- A `ByteBits` gives its bytes' bits in order, and only runs out after the last. A `random.Rng` uses
-  one of its numbers for each bit, and gives a 1 just when that's in the upper half of their range.
+- A batch or a table is out of range just when one of its values is. It names the first such value,
+  and draws no bits. `Table(rows)` fails just when the rows differ in length, and names the first
+  that differs.
 - Adding, subtracting, multiplying, dividing and comparing fractions is exact.
 
+With a `ByteBits` or a `random.Rng`, whose bits are read as the digits of a number from 0 to 1:
+- **The bits decide the side, with the reported odds.** `grid.round` goes up just when the number is
+  below `chance_up`. In a sequence, a list or a tree, that one number fixes every result, and a
+  `Sequence` keeps it when its bits run out.
+- **A value doesn't drift, alone or in a list or a tree.** Round it once for each string of n bits,
+  followed by zeros. The average misses it by less than 1/2^n of the gap between its neighbors.
+  That's proved of real calls for n up to 48, by an argument that holds for any n. A `Sequence`
+  rounds as a list does, if its values don't depend on its results.
+- **With the same bits, changing one value of a batch never changes another result in that batch,**
+  if neither run is refused or runs out of bits. Later calls aren't covered, since a very small
+  batch may take extra bytes (see Batches).
+- **A value in a batch goes up just when its own number is below `chance_up`.** That number starts
+  with its own byte, which settles all but a tie, and uses none of the source's bytes twice.
+- A `ByteBits` gives its bytes' bits in order, and only runs out after the last. A `random.Rng` uses
+  one of its numbers for each bit, and gives a 1 just when that's in the upper half of their range.
+
 Where those proofs stop:
-- **A table's totals are checked on every call.** It's proved that a table which passes the check has
-  every total listed under Tables within a step, and `round` would panic before it returned any
-  other. That it never has to is only tested. The same goes for the smaller checks along the way,
-  such as that no cell is left undecided.
+- **That a table's cells don't drift is only partly proved.** A table is rounded by a series of
+  two-way gambles. It's proved that the bits decide each gamble with the right odds, and that at
+  those odds each cell averages exactly its value. That `round` gives each gamble its own bits, and
+  then follows its result, is only tested.
+- **That a table's totals are within a step is checked on every call.** The check is proved to cover
+  every total listed under Tables, and `round` panics if it fails. That it never does is only
+  tested. The same goes for the smaller checks along the way, such as that no cell is left
+  undecided.
+- Two more facts are checked on every call, and not proved: that a common divisor divides, and that
+  a listed grid's values have been sorted.
+- Your own source of bits runs the same code, but the second list above only covers it if you give
+  it a `spec fn spells` (src/bits.stet).
 - That your bits are fair and independent is assumed, and so are the claims of `big` and `random`.
-- The claims about bits cover a source that says which number it spells, as `ByteBits` and
-  `random.Rng` do. Your own source runs the same code, but they say nothing of it unless you give it
-  a `spec fn spells` (src/bits.stet).
-- Two facts are checked on every call, and not proved: that a common divisor divides, and that a
-  listed grid's values have been sorted.
 
 ## What's only tested
 - **That a call returns,** and takes two bits a value at most on average, unless it's a batch. The
