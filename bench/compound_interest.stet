@@ -1,0 +1,102 @@
+// Rounds and adds up 30 years of exact daily interest with the built package, and prints how long
+// each call took. The last values have over 40,000 digits.
+
+import dither { ByteBits, EvenGrid, Fraction, Nested, Sequence, Table }
+import random
+
+const days = 10_950
+const cents = EvenGrid(Fraction(1, 100))
+const half: List<u8> = [128, 0, 0, 0, 0, 0, 0, 0]
+
+data Wrong { what: Text }
+data TooSlow { time: Duration }
+
+fn main() {
+  check_decimal_rate()
+  check_yearly_rate()
+}
+
+fn check_decimal_rate() {
+  Console.print("0.01% a day")
+  rate = Fraction(1, 10_000)
+  values = daily_interest(rate)
+  check_sums(values, rate)
+
+  (paid, drift) = round_three_ways(values)
+  verify("the first days", paid[..33] == in_cents(List.filled(32, 10) + [11]))
+  verify("the last day", paid[days - 1] == Fraction(30, 100))
+  verify("the total paid", Fraction.sum(paid) == Fraction(198_902, 100))
+  verify("the drift", drift.mul(Fraction(1_000_000)).floor().to_int() == 958)
+
+  check_table("one column", Table(values.map(value => [value])), values)
+  check_table("one row", Table([values]), values)
+}
+
+fn check_yearly_rate() {
+  Console.print("4.25% a year")
+  rate = Fraction(17, 146_000)
+  values = daily_interest(rate)
+  check_sums(values, rate)
+
+  (paid, _) = round_three_ways(values)
+  verify("the first days", paid[..5] == in_cents([12, 11, 12, 12, 11]))
+  verify("the last day", paid[days - 1] == Fraction(42, 100))
+  verify("the total paid", Fraction.sum(paid) == Fraction(257_844, 100))
+}
+
+fn daily_interest(rate: Fraction) -> List<Fraction> {
+  growth = Fraction(1).add(rate)
+  var values: List<Fraction> = [Fraction(1_000).mul(rate)]
+  for day in 1..days { values.push(values[day - 1].mul(growth)) }
+  values
+}
+
+fn check_sums(values: [Fraction], rate: Fraction) {
+  growth = Fraction(1).add(rate)
+  compounded = Fraction.from_integers(growth.numerator.pow(days), growth.denominator.pow(days))
+  truth = Fraction(1_000).mul(compounded.sub(Fraction(1)))
+  verify("the sum", timed("sum", 10s, () => Fraction.sum(values)) == truth)
+
+  group = Nested.group_of(values)
+  verify("the group's total", timed("group's total", 10s, () => group.total()) == truth)
+}
+
+// Returns the results that a sequence, a list and a group all give, and the sequence's last drift.
+fn round_three_ways(values: [Fraction]) -> (List<Fraction>, Fraction) {
+  var sequence = Sequence(cents), bits = ByteBits(half)
+  paid = timed("sequence", 10s, () => values.map(value => sequence.round(value, edit bits)))
+
+  bits = ByteBits(half)
+  verify("the list", timed("list", 10s, () => Sequence.round_all(cents, values, edit bits)) == paid)
+
+  bits = ByteBits(half)
+  group = Nested.group_of(values)
+  rounded = timed("group", 10s, () => group.round(cents, edit bits))
+  verify("the group", rounded == Nested.group_of(paid))
+  (paid, sequence.drift())
+}
+
+fn check_table(name: Str, cells: Table, values: [Fraction]) {
+  var rng = random.new(1), error = Fraction(0)
+  paid = timed(name, 30s, () => cells.round(cents, edit rng))
+  verify("the table's total", in_cents([198_901, 198_902]).has(paid.total()))
+  for day, payment in paid.rows.join([]) {
+    error = error.add(payment.sub(values[day]))
+    verify("a running total", error.abs().compare(cents.step) < 0)
+  }
+}
+
+fn in_cents(amounts: [Int]) -> List<Fraction> { amounts.map(amount => Fraction(amount, 100)) }
+
+fn verify(what: Str, is_right: Bool) {
+  if not is_right { fail Wrong { what } }
+}
+
+fn timed<T, E>(name: Str, limit: Duration, work: fn() -> T fails E) -> T fails E | TooSlow {
+  start = Clock.monotonic()
+  answer = work()
+  time = Clock.monotonic() - start
+  Console.print("  {name}: {time}")
+  if time > limit { fail TooSlow { time } }
+  answer
+}
