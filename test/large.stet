@@ -42,6 +42,14 @@ fn main() {
     round_together(cents, List.filled_by(30_000, n => Fraction(1, n + 1)), edit rng)
   })
 
+  timed("the drift after each of those", () => {
+    var sequence = Sequence(cents)
+    for n in 1..=30_000 {
+      _ = sequence.round(Fraction(1, n), edit rng)
+      check_near(sequence.drift(), Fraction(0), cents.step)
+    }
+  })
+
   timed("groups 10,000 deep", () => {
     var tree: Nested = :group([])
     for start in 0..count by count / 10_000 {
