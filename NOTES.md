@@ -53,6 +53,9 @@
   table, and the same bytes followed by more give what the longer bytes would have given at first.
 - Tables of 5,000 by 12, 12 by 5,000 and 200 by 200, with amounts of four decimals, each round to
   cents within ten seconds.
+- 10,950 days of exact compound interest, at 0.01% a day or 4.25% a year, take under ten seconds to
+  add up, or to round as a sequence, a list or a group. At 0.01%, a table of one column or one row
+  takes under thirty. Reading a sequence's drift after each value adds little.
 - A denominator or a divisor of 0 is the caller's mistake, and panics. `Fraction.parse` returns none
   for one, and for spaces and exponents such as "1e3".
 - `Fraction.power` panics unless its base is positive.

@@ -156,9 +156,24 @@ A value of ordinary size takes a microsecond or two. These cost more, so limit t
 from outside:
 - **Unrelated denominators in one sequence, list or tree.** Its exact total needs their least common
   multiple, so the time grows with the square of their count. With random 9-digit ones, 10,000
-  values take half a second, and 40,000 take six. Decimals and floats share theirs, and stay fast.
+  values take half a second, and 40,000 take six. Decimals and floats share theirs, so their
+  count costs nothing extra, though their length does.
 - **Unrelated denominators in a table,** for the same reason. With a 9-digit one for each row, 1,000
   rows of 12 take 0.3 s, and 5,000 take six. With one for each cell, 200 by 200 takes 24 s.
+- **Long decimals.** Each value's time grows a little faster than its digits, and exact compound
+  interest gains digits every day. So twice the days take over four times as long. These times are
+  for 10,950 days, whose last values have 44,000 and 57,000 digits, in an optimized build:
+
+  | Call | 0.01% a day | 4.25% a year |
+  |-|-|-|
+  | A sum, or a group's total | 1.2 s | 1.6 s |
+  | Rounding a sequence, a list or a group to cents | 2 s | 2.7 s |
+  | Rounding a table of one column or one row | 10 s | 15 s |
+
+  The values themselves take 200 to 260 MB, and a table needs several times that. A total is this
+  quick if its denominator is mostly a power of a few primes below 100, or of one factor by which
+  each value's differs from the last. Otherwise an addition of 50,000 digits takes some 15 ms.
+  The shortest values are best put first: reversed or shuffled, the list at 4.25% takes 25 s.
 - **A float grid whose steps take many digits to write,** near the value or at the end that it's
   past. A million decimal digits take some 30 ms a value, and two billion in effect hang, even for a
   value that's on the grid or beyond it. A wide range of exponents costs nothing, unless you ask for
@@ -233,6 +248,8 @@ Where those proofs stop:
   give the same table.
 - A table's speed. test/large_tables.stet fails if 5,000 by 12, 12 by 5,000 or 200 by 200 takes more
   than ten seconds.
+- The speed of long decimals. test/compound_interest.sh fails if a sum, a sequence, a list or a
+  group under Limits takes more than ten seconds, or a table at 0.01% more than thirty.
 - That values which are rounded alone, one after another, never share a bit.
 - That the four ready-made formats match the standard ones.
 - That the value which a list or a tree is refused for is its first that's out of range.

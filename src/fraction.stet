@@ -4,6 +4,7 @@ part conversions
 
 import big { Integer, Nat }
 import system
+import ./divisors
 import ./ratio { Ratio, whole }
 
 // A fraction is always in lowest terms, so `==` compares values.
@@ -114,11 +115,12 @@ pub fn Fraction.add(self, other: Fraction) -> Fraction {
 
   bottoms = cancel(@denominator, other.denominator)
   top = @numerator.mul(bottoms.second).add(other.numerator.mul(bottoms.first))
-  rest = cancel(top, bottoms.common)
-  Fraction {
-    numerator: rest.first,
-    denominator: bottoms.first.mul(bottoms.second).mul(rest.second),
-  }
+
+  // With compound interest, two denominators differ by the factor that they're powers of.
+  unshared = bottoms.first.mul(bottoms.second)
+  common = divisors.gcd(top.magnitude, bottoms.common.magnitude, likely_base: unshared.magnitude)
+  rest = cancel_by(top, bottoms.common, common)
+  Fraction { numerator: rest.first, denominator: unshared.mul(rest.second) }
 }
 
 pub fn Fraction.sum(values: [Fraction]) -> Fraction {
@@ -183,15 +185,21 @@ data Canceled { first: Integer, second: Integer, common: Integer }
 
 fn cancel(first: Integer, second: Integer) -> Canceled {
   proved require second.value() > 0
+
+  cancel_by(first, second, first.magnitude.gcd(second.magnitude))
+}
+
+fn cancel_by(first: Integer, second: Integer, take gcd: Nat) -> Canceled {
+  proved require second.value() > 0
   claim result.common.value() > 0 and result.second.value() > 0
   claim first.value() == result.first.value() * result.common.value()
   claim second.value() == result.second.value() * result.common.value()
 
-  common = first.magnitude.gcd(second.magnitude).to_integer()
+  common = gcd.to_integer()
   Canceled { first: divide_exactly(first, common), second: divide_exactly(second, common), common }
 }
 
-// big's gcd isn't proved, so this checks that what it found is a divisor.
+// Neither gcd is proved, so this checks that what it found is a divisor.
 fn divide_exactly(number: Integer, divisor: Integer) -> Integer {
   claim divisor.value() != 0 and number.value() == result.value() * divisor.value()
 

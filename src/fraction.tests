@@ -40,3 +40,10 @@ test "a common factor that outgrows 64 bits is canceled too" (a: i16, b: Denomin
   tiny = Fraction(1).div(long)
   expect value.add(tiny).sub(tiny) == value
 }
+
+test "a sum of long values is in lowest terms, however much of it cancels" {
+  base = each(2, 10, 146_000, 10_007)
+  long = Fraction.power(7, 4_000).mul(Fraction.power(base, -9_000))
+  sum = Fraction.power(3, 6_000).mul(Fraction.power(base, each(-9_001, -8_999, -8_900, -1, 0)))
+  expect long.add(sum.sub(long)) == sum and long.sub(long) == Fraction(0)
+}

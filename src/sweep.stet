@@ -180,9 +180,9 @@ fn common_denominator(cells: [List<Cell>]) -> Integer {
 fn scaled(chance: Fraction, scale: Integer) -> Integer {
   claim whole(result.value()).equals(chance.exact().times(whole(scale.value())))
 
-  product = chance.mul(Fraction.from_integer(scale))
-  if product.denominator.to_int() != 1 { panic("the scale is a common denominator") }
-  product.numerator
+  division = scale.div_rem_floor(chance.denominator) else panic("a denominator is never 0")
+  if not division.remainder.is_zero() { panic("the scale is a common denominator") }
+  chance.numerator.mul(division.quotient)
 }
 
 fn part_of_step(amount: Integer, scale: Integer) -> Integer {
