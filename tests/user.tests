@@ -30,9 +30,18 @@ test "of all 256 bytes, exactly the right number round up" {
   expect ups == numerator
 }
 
+const warning = "the random bits ran out, and starting over with new ones would bias the result"
+
 test "bits that run out are reported, and never guessed" {
   var bits = ByteBits([0])
-  expect EvenGrid(Fraction(1)).round(Fraction(1, 1000), edit bits) fails OutOfBits {}
+  expect EvenGrid(Fraction(1)).round(Fraction(1, 1000), edit bits) fails OutOfBits(problem)
+    and "{problem}" == warning
+}
+
+test "the same byte followed by another can still send a tiny update up" {
+  (next, expected) = each((u8(64), 1), (u8(66), 0))
+  var bits = ByteBits([0, next])
+  expect EvenGrid(Fraction(1)).round(Fraction(1, 1000), edit bits) == Fraction(expected)
 }
 
 test "values that are rounded one at a time never share a bit" (byte: u8) {
