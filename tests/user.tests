@@ -44,6 +44,35 @@ test "the same byte followed by another can still send a tiny update up" {
   expect EvenGrid(Fraction(1)).round(Fraction(1, 1000), edit bits) == Fraction(expected)
 }
 
+type Call = alone | in_batch | in_sequence | in_list | in_group | in_table
+
+fn round_by(call: Call, value: Fraction, bytes: [u8]) -> Fraction {
+  grid = EvenGrid(Fraction(1))
+  var bits = ByteBits(bytes), sequence = Sequence(grid)
+  match call {
+    :alone => grid.round(value, edit bits)
+    :in_batch => grid.round_batch([value], edit bits)[0]
+    :in_sequence => sequence.round(value, edit bits)
+    :in_list => Sequence.round_all(grid, [value], edit bits)[0]
+    :in_group => Nested.group_of([value]).round(grid, edit bits).total()
+    :in_table => Table([[value]]).round(grid, edit bits).total()
+  }
+}
+
+test "any call that runs out gives the warning, and the same byte with more can go either way" {
+  (call, value) = (each(Call.all), Fraction(each(1, 333, 999), 1000))
+  var unsettled = 0
+  for byte in 0..256 {
+    _ = round_by(call, value, [u8(byte)]) catch OutOfBits(problem) {
+      expect "{problem}" == warning
+      expect round_by(call, value, [u8(byte), 0]) != round_by(call, value, [u8(byte), 255])
+      unsettled += 1
+    }
+  }
+
+  expect unsettled == 1
+}
+
 test "values that are rounded one at a time never share a bit" (byte: u8) {
   var bits = ByteBits([byte])
   for place in reverse 0..8 {
