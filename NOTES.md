@@ -37,6 +37,8 @@
   however slightly. Its radix, digits and exponents are 32-bit numbers.
 - A listed grid may repeat a value, and may have just one. It can't be empty.
 - A list or a tree fails at its first value that's out of range, and the bits drawn so far stay used.
+- Running out of bits is reported as "the random bits ran out, and starting over with new ones would
+  bias the result".
 - A batch takes a byte for each value, in order, even for one that's on the grid. A byte's first bit
   is its highest. At a chance p of going up, the value goes up if byte + 1 <= 256p, and down if
   byte >= 256p.

@@ -102,7 +102,9 @@ pub type ByteBits { bytes: List<u8>, pub readonly used: Size }
 pub data OutOfBits {}
 
 OutOfBits is Shown {
-  fn text(self) -> Text { "the random bits ran out" }
+  fn text(self) -> Text {
+    "the random bits ran out, and starting over with new ones would bias the result"
+  }
 }
 
 pub fn ByteBits.new(bytes: [u8]) -> ByteBits {
