@@ -1,6 +1,7 @@
 // Rounds and totals very deep groups with the built package, and prints how long each took.
 
-import dither { ByteBits, EvenGrid, Fraction, Nested, OutOfRange }
+import dither { ByteBits, EvenGrid, Fraction, Nested, OutOfRange, Sequence }
+import random
 
 const time_limit = 10s
 const wholes = EvenGrid(Fraction(1))
@@ -12,6 +13,7 @@ data TooSlow { time: Duration }
 fn main() {
   timed("a half inside 1,000,000 groups", check_wrapped_half)
   timed("a ledger of 300,000 thirds", check_ledger)
+  timed("1,000,000 levels of random shape", check_random_levels)
 }
 
 fn check_wrapped_half() {
@@ -49,6 +51,49 @@ fn check_ledger() {
   }
 
   verify("the refusal", refusal == OutOfRange.too_high(Fraction(2)))
+}
+
+// What's beside the deeper group at one level of a tree.
+type Sibling = value | group_of_one | empty_group
+data Level { sibling: Sibling, is_before: Bool }
+
+// However a tree is deep, it keeps its shape, and has the total and the results of its list.
+fn check_random_levels() {
+  var rng = random.new(1), tree: Nested = :group([])
+  var levels = List<Level>(), before = List<Fraction>(), after = List<Fraction>()
+  for _ in 0..1_000_000 {
+    level = Level { sibling: Sibling.all[rng.below(3)], is_before: rng.below(2) == 0 }
+    value = Fraction(rng.below(100) - 50, 12)
+    edit side = if level.is_before { before } else { after }
+    if level.sibling is not :empty_group { side.push(value) }
+    sibling = level.sibling.holding(value)
+    tree = if level.is_before { :group([sibling, tree]) } else { :group([tree, sibling]) }
+    levels.push(level)
+  }
+
+  values = before.reversed() + after
+  verify("the total", tree.total() == Fraction.sum(values))
+
+  var same_rng = copy rng
+  var rounded = tree.round(wholes, edit rng)
+  listed = Sequence.round_all(wholes, values, edit same_rng)
+  var first = 0, last = listed.size - 1
+  for level in levels.reversed() {
+    expected = level.sibling.holding(listed[if level.is_before { first } else { last }])
+    verify("a level", descend(edit rounded, if level.is_before { 1 } else { 0 }) == [expected])
+    if level.sibling is :empty_group { continue }
+    if level.is_before { first += 1 } else { last -= 1 }
+  }
+
+  verify("the deepest level", rounded == :group([]))
+}
+
+fn Sibling.holding(self, value: Fraction) -> Nested {
+  match self {
+    :value => :value(value)
+    :group_of_one => Nested.group_of([value])
+    :empty_group => :group([])
+  }
 }
 
 // Groups everything so far with each new entry.
