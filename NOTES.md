@@ -30,7 +30,9 @@
 - A sequence keeps its total close even when a value depends on its earlier results, as interest on
   a rounded balance does. That value's average gives way, since no method can keep both.
 - A sequence's drift stays exact, though unrelated denominators make it slow.
-- A tree's depth and a float grid's size have no limit, so an extreme one panics or hangs.
+- A tree's depth has no limit. A million levels are rounded or totaled within ten seconds, by the
+  same rules as any other depth.
+- A float grid's size has no limit, so an extreme one panics or hangs.
 - A grid's ends limit values, and not totals, in a table too.
 - An even grid's ends have to be on its steps. Others are refused, and not moved inward.
 - A float grid has one zero and no infinities, so anything past its largest value is out of range,

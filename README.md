@@ -180,8 +180,9 @@ from outside:
   `largest()`.
 - **Bytes that spell out the odds.** The time grows with the square of their size: 40 KB take 5 s.
   In a batch, 10,000 thirds whose bytes are all 85 take 3 s.
-- **Deep groups.** They're walked by recursion, which has handled 100,000 levels, and ran out of
-  stack and panicked at 300,000.
+
+Groups can be as deep as memory allows, and a million levels take a second or two to round or total.
+But Stet's own `==`, hashing and printing use the stack, and can panic on a tree that deep.
 
 ## What's proved
 These hold for every grid and value, of each call that returns.
@@ -250,6 +251,7 @@ Where those proofs stop:
   than ten seconds.
 - The speed of long decimals. test/compound_interest.sh fails if a sum, a sequence, a list or a
   group under Limits takes more than ten seconds, or a table at 0.01% more than thirty.
+- That rounding and totaling don't run out of stack. test/deep_groups.stet tries a million levels.
 - That values which are rounded alone, one after another, never share a bit.
 - That the four ready-made formats match the standard ones.
 - That the value which a list or a tree is refused for is its first that's out of range.

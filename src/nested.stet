@@ -2,6 +2,10 @@
 //
 // Read from left to right, each group is a run of consecutive values. A Sequence keeps every run
 // within a step, so one pass takes care of all the levels at once.
+//
+// A tree can be deeper than the call stack, so each walk keeps its own list of unfinished groups.
+
+part proofs/nested
 
 import ./bits { BitSource, is_spelled_by }
 import ./even { EvenGrid }
@@ -26,26 +30,48 @@ pub fn Nested.group_of(values: [Fraction]) -> Nested {
 pub fn Nested.total(self) -> Fraction {
   claim result.exact().equals(@exact_total())
 
-  match self {
-    :value(value) => value
-    :group(members) => {
-      var total = Fraction.zero()
-      for at, member in members {
-        spec before = total.exact()
-        subtotal = member.total()
-        total = total.add(subtotal)
-        proof ratio.sum_of_equals(
-          total.exact(),
-          before,
-          total_of(members[..at]),
-          subtotal.exact(),
-          member.exact_total(),
-        )
-      }
+  top = match self {
+    :value(value) => return value
+    :group(members) => members[..]
+  }
 
-      total
+  var group = PartlyAdded { members: top }, outer = List<PartlyAdded>()
+  loop {
+    invariant group.is_inside(outer, top)
+
+    match group.members.get(group.added) {
+      some(:value(value)) => group.add(value)
+      some(:group(members)) => outer.push(replace(edit group, PartlyAdded { members }))
+      none => {
+        parent = outer.pop() else return group.total
+        finished = replace(edit group, parent)
+        group.add(finished.total)
+      }
     }
   }
+}
+
+// A group, with the total of its first so many members.
+type PartlyAdded { members: [Nested], added: Size = 0, total: Fraction = Fraction.zero() }
+  claim @added <= @members.size and @total.exact().equals(total_of(@members[..@added]))
+
+// Adds the next member's total.
+fn PartlyAdded.add(edit self, take subtotal: Fraction) {
+  proved require @added < @members.size and subtotal.exact().equals(@members[@added].exact_total())
+
+  spec amount = subtotal.exact()
+
+  // Even adding to 0 would take several passes over a long value, at each level that it's inside.
+  total = if @added == 0 { subtotal } else { @total.add(subtotal) }
+  proof ratio.sum_of_equals(
+    total.exact(),
+    @total.exact(),
+    total_of(@members[..@added]),
+    amount,
+    @members[@added].exact_total(),
+  )
+  @total = total
+  @added += 1
 }
 
 // Returns the same groups with each value rounded, so that every subtotal, and the grand total, is
@@ -63,78 +89,136 @@ pub fn Nested.round<B: BitSource>(self, grid: EvenGrid, edit bits: B) -> Nested
     }
   }
 
-  var sequence = Sequence(grid)
-  @round_in(edit sequence, edit bits, proof_only(Earlier { results: [], values: [] }))
+  top = match self {
+    :value(value) => return :value(round_alone(value, grid, edit bits))
+    :group(members) => members[..]
+  }
+
+  var walk = Walk(top, grid)
+  loop {
+    invariant walk.sequence.grid == grid and walk.top() == top and walk.is_right_so_far()
+    invariant every number: Ratio {
+      if is_spelled_by(number, old bits) { walk.is_chosen(bits, number) }
+    }
+
+    proof walk.group.refusal_is_the_trees(walk.outer, self, grid)
+    at = walk.group.results.size
+    if at == walk.group.members.size {
+      if walk.outer.is_empty() { return walk.finish() }
+      walk.leave_group()
+    } else if walk.group.members[at] is :group(_) {
+      walk.enter_group()
+    } else {
+      walk.round_value(edit bits)
+    }
+  }
 }
 
-// What a sequence has rounded before it gets to a part of the tree.
-spec data Earlier { results: List<Fraction>, values: List<Fraction> }
-
-fn Nested.round_in<B: BitSource>(
-  self,
-  edit sequence: Sequence,
-  edit bits: B,
-  earlier: ProofOnly<Earlier>,
-) -> Nested fails OutOfRange | B.Failure {
-  spec grid = (old sequence).grid
-
-  claim if succeeds { result.is_rounding_of(self, grid) and @is_covered_by(grid) }
-  claim if fails OutOfRange(_) { not @is_covered_by(grid) }
-  claim if fails OutOfRange(problem) { @is_rightly_refused_by(grid, problem) }
-  claim if succeeds {
-    sequence.continues(old sequence, @exact_total(), result.exact_total())
+// Rounds a tree that's just one value.
+fn round_alone<B: BitSource>(value: Fraction, grid: EvenGrid, edit bits: B) -> Fraction
+    fails OutOfRange | B.Failure {
+  claim if fails OutOfRange(problem) {
+    not grid.covers(value.exact()) and grid.rightly_refuses(value, problem)
   }
 
+  claim if succeeds {
+    grid.covers(value.exact()) and grid.rounds_to(value.exact(), result.exact())
+  }
+
+  claim if succeeds { result.exact().is_near(value.exact(), grid.step.exact()) }
   claim if succeeds {
     every number: Ratio {
-      if earlier.is_chosen(old sequence, old bits, number) {
-        earlier.then(result.leaves(), @leaves()).is_chosen(sequence, bits, number)
-      }
+      if is_spelled_by(number, old bits) { are_chosen_by([result], [value], grid, number) }
     }
   }
 
-  rounded: Nested = match self {
-    :value(value) => {
-      next = sequence.round(value, edit bits)
-      proof choice_is_added(old sequence, sequence, earlier.results, earlier.values, next, value)
-      :value(next)
-    }
-    :group(members) => {
-      var results = List<Nested>()
-      for at, member in members {
-        invariant results.size == at
-        invariant every i in 0..at {
-          results[i].is_rounding_of(members[i], grid) and members[i].is_covered_by(grid)
-        }
-
-        // The members so far are one run of the sequence, which is why their total stays close.
-        invariant sequence.continues(old sequence, total_of(members[..at]), total_of(results))
-        invariant every number: Ratio {
-          if earlier.is_chosen(old sequence, old bits, number) {
-            earlier.then(leaves_of(results), leaves_of(members[..at]))
-              .is_chosen(sequence, bits, number)
-          }
-        }
-
-        spec before = sequence
-        spec so_far = earlier.then(leaves_of(results), leaves_of(members[..at]))
-        next = member.round_in(edit sequence, edit bits, proof_only(so_far))
-        proof runs_join(
-          old sequence,
-          before,
-          sequence,
-          (total_of(members[..at]), member.exact_total()),
-          (total_of(results), next.exact_total()),
-        )
-        results.push(next)
-      }
-
-      :group(results)
-    }
+  var sequence = Sequence(grid)
+  spec start = sequence
+  rounded = sequence.round(value, edit bits)
+  proof {
+    choice_is_added(start, sequence, [], [], rounded, value)
+    run_is_within_a_step(start, sequence, value.exact(), rounded.exact())
   }
 
-  proof run_is_within_a_step(old sequence, sequence, @exact_total(), rounded.exact_total())
   rounded
+}
+
+// A tree's rounding that's under way. `outer` has the groups around `group`, from the top down.
+type Walk { sequence: Sequence, group: PartlyRounded, outer: List<PartlyRounded> = [] }
+
+// A group, with the results of its first so many members. `start` is the sequence before them.
+type PartlyRounded { members: [Nested], results: List<Nested> = [], start: ProofOnly<Sequence?> }
+
+fn Walk.new(members: [Nested], take grid: EvenGrid) -> Walk {
+  claim result.sequence.grid == old grid and result.top() == members and result.is_right_so_far()
+  claim result.sequence.is_undrawn() and result.sequence.exact_drift().equals(whole(0))
+  claim result.rounded() == Rounded { results: [], values: [] }
+
+  sequence = Sequence(grid)
+  Walk { group: PartlyRounded { members, start: proof_only(sequence) }, sequence }
+}
+
+fn Walk.round_value<B: BitSource>(edit self, edit bits: B) fails OutOfRange | B.Failure {
+  from constants  // It keeps no borrow of `bits`, so a source may hold borrows of its own.
+  spec grid = (old @sequence).grid
+
+  proved require @is_right_so_far() and @group.next() is some(:value(_))
+  claim if fails OutOfRange(problem) {
+    (old @group).next() is some(member)
+      and not member.is_covered_by(grid)
+      and member.is_rightly_refused_by(grid, problem)
+  }
+
+  claim if succeeds { @follows(old self) }
+  claim if succeeds {
+    every number: Ratio {
+      if (old self).is_chosen(old bits, number) { @is_chosen(bits, number) }
+    }
+  }
+
+  spec before = self
+  spec earlier = @rounded()
+  :value(value) = @group.members[@group.results.size] else panic("a value is next")
+  rounded = @sequence.round(value, edit bits)
+  proof {
+    choice_is_added(before.sequence, @sequence, earlier.results, earlier.values, rounded, value)
+    run_is_within_a_step(before.sequence, @sequence, value.exact(), rounded.exact())
+  }
+
+  spec added = earlier.then([rounded], [value])
+  @group.results.push(:value(rounded))
+  proof @group.has_one_more(before.group, before.sequence, @sequence)
+  prove @rounded() == added
+}
+
+fn Walk.enter_group(edit self) {
+  proved require @is_right_so_far() and @group.next() is some(:group(_))
+  claim @follows(old self) and @sequence == old @sequence and @rounded() == (old self).rounded()
+
+  :group(members) = @group.members[@group.results.size] else panic("a group is next")
+  @outer.push(replace(edit @group, PartlyRounded { members, start: proof_only(@sequence) }))
+}
+
+fn Walk.leave_group(edit self) {
+  proved require @is_right_so_far() and @group.next() is none and @outer.size > 0
+  claim @follows(old self) and @sequence == old @sequence and @rounded() == (old self).rounded()
+
+  spec (parent, start) = (@outer[@outer.size - 1], @group.start)
+  proof @group.is_finished(@sequence)
+  finished = replace(edit @group, @outer.remove(@outer.size - 1))
+  @group.results.push(:group(finished.results))
+  proof if start is some(before) { @group.has_one_more(parent, before, @sequence) }
+}
+
+fn Walk.finish(take self) -> Nested {
+  spec walk = old self
+
+  proved require walk.is_right_so_far() and walk.group.next() is none and walk.outer.size == 0
+  claim result is :group(results) and are_roundings_of(results, walk.top(), walk.sequence.grid)
+  claim walk.rounded() == Rounded { results: result.leaves(), values: leaves_of(walk.top()) }
+
+  proof @group.is_finished(@sequence)
+  :group(@group.results)
 }
 
 // The claims above are written in terms of these definitions, which are never compiled.
@@ -187,13 +271,4 @@ pub spec fn Nested.leaves(self) -> [Fraction] {
 spec fn leaves_of(members: [Nested]) -> [Fraction] {
   if members.size == 0 { return [] }
   leaves_of(members[..members.size - 1]) + members[members.size - 1].leaves()
-}
-
-spec fn Earlier.then(self, results: [Fraction], values: [Fraction]) -> Earlier {
-  Earlier { results: @results + results, values: @values + values }
-}
-
-// Whether the sequence has rounded just these values, by the number that's still its threshold.
-spec fn Earlier.is_chosen<B: BitSource>(self, sequence: Sequence, bits: B, number: Ratio) -> Bool {
-  sequence.has_threshold(bits, number) and sequence.has_chosen(@results, @values, number)
 }

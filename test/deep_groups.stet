@@ -11,20 +11,23 @@ data Wrong { what: Text }
 data TooSlow { time: Duration }
 
 fn main() {
-  timed("a half inside 1,000,000 groups", check_wrapped_half)
-  timed("a ledger of 300,000 thirds", check_ledger)
-  timed("1,000,000 levels of random shape", check_random_levels)
+  Console.print("a half inside 1,000,000 groups")
+  check_wrapped_half()
+  Console.print("a ledger of 300,000 thirds")
+  check_ledger()
+  Console.print("1,000,000 levels of random shape")
+  check_random_levels()
 }
 
 fn check_wrapped_half() {
   depth = 1_000_000
   var tree: Nested = :value(Fraction(1, 2))
   for _ in 0..depth { tree = :group([tree]) }
-  verify("the total", tree.total() == Fraction(1, 2))
+  verify("the total", timed("total", () => tree.total()) == Fraction(1, 2))
 
   for (byte, expected) in [(u8(0), 1), (u8(255), 0)] {
     var bits = ByteBits([byte])
-    var rounded = tree.round(wholes, edit bits)
+    var rounded = timed("round", () => tree.round(wholes, edit bits))
     for _ in 0..depth { verify("the depth", descend(edit rounded, 0) == []) }
     verify("the value", rounded == :value(Fraction(expected)))
   }
@@ -33,8 +36,9 @@ fn check_wrapped_half() {
 fn check_ledger() {
   var entries = List.filled(300_000, Fraction(1, 3)), bits = ByteBits(half)
   ledger = ledger_of(entries)
-  var rounded = ledger.round(wholes, edit bits)
-  verify("the totals", ledger.total() == Fraction(100_000) and rounded.total() == Fraction(100_000))
+  var rounded = timed("round", () => ledger.round(wholes, edit bits))
+  verify("the total", timed("total", () => ledger.total()) == Fraction(100_000))
+  verify("the rounded total", rounded.total() == Fraction(100_000))
   for at in reverse 1..entries.size {
     expected = Fraction(if at % 3 == 1 { 1 } else { 0 })
     verify("an entry", descend(edit rounded, 0) == [:value(expected)])
@@ -72,10 +76,10 @@ fn check_random_levels() {
   }
 
   values = before.reversed() + after
-  verify("the total", tree.total() == Fraction.sum(values))
+  verify("the total", timed("total", () => tree.total()) == Fraction.sum(values))
 
   var same_rng = copy rng
-  var rounded = tree.round(wholes, edit rng)
+  var rounded = timed("round", () => tree.round(wholes, edit rng))
   listed = Sequence.round_all(wholes, values, edit same_rng)
   var first = 0, last = listed.size - 1
   for level in levels.reversed() {
@@ -116,10 +120,11 @@ fn verify(what: Str, is_right: Bool) {
   if not is_right { fail Wrong { what } }
 }
 
-fn timed<E>(name: Str, work: fn() fails E) fails E | TooSlow {
+fn timed<T, E>(name: Str, work: fn() -> T fails E) -> T fails E | TooSlow {
   start = Clock.monotonic()
-  work()
+  answer = work()
   time = Clock.monotonic() - start
-  Console.print("{name}: {time}")
+  Console.print("  {name}: {time}")
   if time > time_limit { fail TooSlow { time } }
+  answer
 }

@@ -19,6 +19,24 @@ test "a user's own source of bits works on every kind of grid" {
   expect [two, four].has(ListedGrid([four, two]).round(value, edit bits))
 }
 
+type BorrowedBits { rest: [Bool] }
+
+BorrowedBits is BitSource {
+  fn next_bit(edit self) -> Bool {
+    bit = @rest[0]
+    @rest = @rest[1..]
+    bit
+  }
+}
+
+test "a tree can be rounded by a source that borrows its bits" {
+  tosses: List<Bool> = [true, false]
+  var bits = BorrowedBits { rest: tosses }
+  halves = Nested.group_of(List.filled(2, Fraction(1, 2)))
+  expect halves.round(EvenGrid(Fraction(1)), edit bits)
+    == Nested.group_of([Fraction(0), Fraction(1)])
+}
+
 test "of all 256 bytes, exactly the right number round up" {
   numerator = each(0, 1, 77, 128, 255)
   var ups = 0
