@@ -1,4 +1,5 @@
 import ./odds { expect_rounds_among }
+import ./bits { ByteBits }
 
 // Writes out every value of a small format, from its digits and exponents.
 fn all_points(grid: FloatGrid) -> List<Fraction> {
@@ -103,4 +104,32 @@ test "a tiny update to a float keeps its odds" {
 test "a value far below the smallest float keeps its odds" {
   points = [-1, 0, 1].map(sign => Fraction(sign).mul(Fraction.power(2, -24)))
   expect_rounds_among(FloatGrid.binary16(), points, exact(each(1e-100, -1e-100)))
+}
+
+test "a format whose every step would be too long to write is refused, with the limit" {
+  expect FloatGrid(10, 1_000_001, -5, 5) fails digits
+    and "{digits}" == "a float grid can't have more than 1,000,000 digits"
+  expect FloatGrid(10, 3, 1_000_001, 1_000_001) fails high
+    and "{high}" == "a float grid's lowest exponent can't be above 1,000,000"
+  expect FloatGrid(10, 3, -1_000_001, -1_000_001) fails low
+    and "{low}" == "a float grid's highest exponent can't be below -1,000,000"
+}
+
+test "a format at a limit still rounds, and so does a far wider range" {
+  set_time_limit(120s)
+  var bits = ByteBits([255])
+  one = Fraction(1)
+  expect FloatGrid(10, 1_000_000, -5, 5).round(one, edit bits) == one
+  expect FloatGrid(10, 3, 1_000_000, 1_000_000).round(one, edit bits) == Fraction(0)
+  expect FloatGrid(10, 3, -1_000_000, -1_000_000).round(one, edit bits) fails OutOfRange.too_high(_)
+
+  bits = ByteBits([255])
+  wide = FloatGrid(10, 3, -2_000_000_000, 2_000_000_000)
+  expect wide.round(Fraction(1, 3), edit bits) == Fraction(333, 1000)
+}
+
+test "a format that makes no sense is refused for that, even if it's past a limit too" {
+  expect FloatGrid(1, 2_000_000_000, -5, 5) fails :radix_below_two
+  expect FloatGrid(10, 3, 2_000_000, 0) fails :no_values
+  expect FloatGrid(10, 0, -2_000_000, -2_000_000) fails :no_values
 }
