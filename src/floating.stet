@@ -16,6 +16,8 @@ pub type FloatGrid {
   pub readonly min_exponent: i32,
   pub readonly max_exponent: i32,
 } where radix >= 2 and digits >= 1 and min_exponent <= max_exponent
+  // Rounding writes out a step in full, so the one nearest to 1 has to be short enough for that.
+  claim -2_000_000 <= max(Int(@min_exponent), min(Int(@max_exponent), 0)) - @digits + 1 <= 2_000_000
 
 // `digits` includes the one before the point, which binary formats don't store.
 pub fn FloatGrid.new(radix: i32, digits: i32, min_exponent: i32, max_exponent: i32) -> FloatGrid
@@ -36,7 +38,7 @@ pub fn FloatGrid.binary32() -> FloatGrid { binary_format(24, 127) }
 pub fn FloatGrid.binary64() -> FloatGrid { binary_format(53, 1023) }
 
 fn binary_format(digits: i32, max_exponent: i32) -> FloatGrid {
-  require digits >= 1, max_exponent >= 1
+  require 1 <= digits <= 53, max_exponent >= 1
 
   FloatGrid { radix: 2, digits, min_exponent: 1 - max_exponent, max_exponent }
 }
