@@ -32,7 +32,8 @@
 - A sequence's drift stays exact, though unrelated denominators make it slow.
 - A tree's depth has no limit. A million levels are rounded or totaled within ten seconds, by the
   same rules as any other depth.
-- A float grid's size has no limit, so an extreme one panics or hangs.
+- A float grid is refused for the first of these: its radix, having no values, more than 1,000,000
+  digits, or exponents that are all above 1,000,000 or all below -1,000,000.
 - A grid's ends limit values, and not totals, in a table too.
 - An even grid's ends have to be on its steps. Others are refused, and not moved inward.
 - A float grid has one zero and no infinities, so anything past its largest value is out of range,

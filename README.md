@@ -38,7 +38,8 @@ demo/main.stet is a longer tour.
 | `FloatGrid(radix, digits, min_exponent, max_exponent)` | `±d.dd…d × radix^exponent`, with zero and subnormals. `FloatGrid.binary16()`, `bfloat16()`, `binary32()` and `binary64()` are ready made. |
 | `ListedGrid(values)` | The values that you list, in any order. |
 
-A grid that makes no sense fails with `BadGrid`.
+A grid that makes no sense fails with `BadGrid`. So does a float grid with more than 1,000,000
+digits, a lowest exponent above 1,000,000 or a highest exponent below -1,000,000.
 
 ## Rounding
 | Call | What it does |
@@ -175,9 +176,9 @@ from outside:
   each value's differs from the last. Otherwise an addition of 50,000 digits takes some 15 ms.
   The shortest values are best put first: reversed or shuffled, the list at 4.25% takes 25 s.
 - **A float grid whose steps take many digits to write,** near the value or at the end that it's
-  past. A million decimal digits take some 30 ms a value, and two billion in effect hang, even for a
-  value that's on the grid or beyond it. A wide range of exponents costs nothing, unless you ask for
-  `largest()`.
+  past. A million decimal digits take some 30 ms a value, and the most extreme grid that's accepted,
+  with a radix of two billion, takes 3 s. A wide range of exponents costs nothing, unless you ask
+  for `largest()`, which in effect hangs at an exponent of two billion.
 - **Bytes that spell out the odds.** The time grows with the square of their size: 40 KB take 5 s.
   In a batch, 10,000 thirds whose bytes are all 85 take 3 s.
 

@@ -5,7 +5,7 @@ part proofs/floating
 import big
 import ./even { is_on_step, neighbors_by_step }
 import ./fraction { Fraction }
-import ./grid { BadGrid, Grid, Neighbors, OutOfRange }
+import ./grid { BadGrid, Grid, Neighbors, OutOfRange, float_limit }
 import ./ratio { Ratio, Whole, order_is_transitive, power, whole }
 
 // The values ±d.dd…d × radix^exponent, as in IEEE 754. The first digit may be 0, so zero and the
@@ -19,16 +19,26 @@ pub type FloatGrid {
   // Rounding writes out a step in full, so the one nearest to 1 has to be short enough for that.
   claim -2_000_000 <= max(Int(@min_exponent), min(Int(@max_exponent), 0)) - @digits + 1 <= 2_000_000
 
-// `digits` includes the one before the point, which binary formats don't store.
+// `digits` includes the one before the point, which binary formats don't store. It can be 1,000,000
+// at most, and the exponents have to include one from -1,000,000 to 1,000,000.
 pub fn FloatGrid.new(radix: i32, digits: i32, min_exponent: i32, max_exponent: i32) -> FloatGrid
     fails BadGrid {
-  claim fails == (radix < 2 or digits < 1 or min_exponent > max_exponent)
+  claim fails
+    == (radix < 2
+      or digits < 1
+      or min_exponent > max_exponent
+      or digits > 1_000_000
+      or min_exponent > 1_000_000
+      or max_exponent < -1_000_000)
   claim if succeeds {
     result == FloatGrid { radix, digits, min_exponent, max_exponent }
   }
 
   if radix < 2 { fail :radix_below_two }
   if digits < 1 or min_exponent > max_exponent { fail :no_values }
+  if digits > float_limit { fail :too_many_digits }
+  if min_exponent > float_limit { fail :exponents_too_high }
+  if max_exponent < -float_limit { fail :exponents_too_low }
   FloatGrid { radix, digits, min_exponent, max_exponent }
 }
 
