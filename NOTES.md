@@ -1,13 +1,7 @@
 # Notes
 
 ## Open questions
-1. **May a batch take more than a byte for each value, to stay exact?** Its ticket says that n
-   values take n bytes, but no fixed count of bits gives odds of 1/3, which rule 3 needs. At those
-   odds, 0 to 84 go up and 86 to 255 go down, and sending 85 either way would drift by 1/768 or
-   1/384 of a step. An update of 1/1000 of a step would vanish, or count nearly four times over.
-   Rule 3 is kept, so such a tie is broken by the batch's other bytes, and the batch only takes more
-   if they all tie too. For each value, that's one string of n bytes in 256^n at most. Is that
-   what's wanted?
+None.
 
 ## Rules that must always hold
 1. A value that's on the grid never changes, and nor does such a cell of a table.
@@ -46,7 +40,9 @@
   is its highest. At a chance p of going up, the value goes up if byte + 1 <= 256p, and down if
   byte >= 256p.
 - A byte between those is a tie. The value then reads the batch's later bytes as further digits, and
-  then its earlier ones. Only if all of them tie does the batch draw more, a whole byte at a time.
+  then its earlier ones.
+- A batch may take more than a byte for each value, but only when all its bytes tie, because exact
+  odds (rule 3) come first. It then draws a whole byte at a time.
 - A batch is refused for its first value that's out of range, and then draws no bits. Nor does an
   empty one. If the bits run out there's no partial batch. A batch promises nothing of its totals.
 - A table whose rows differ in length is refused for the first row that differs from the top one.

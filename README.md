@@ -60,6 +60,10 @@ number, so a row of halves alternates up and down. Each is unbiased as long as i
 depend on earlier results. Interest on a rounded balance does, so use `grid.round` there if the
 average matters most. A sequence's totals stay close either way.
 
+**Amounts that take turns in one list can all go the same way,** since every run has to stay close.
+If two people are each owed half a cent 500 times, in alternate entries, one gets 5.00 and the other
+nothing. Use a table with a column for each person (see Tables), which pays each of them 2.50.
+
 ## Batches
 ```stet
 import local/dither { ByteBits, EvenGrid, Fraction, Grid }

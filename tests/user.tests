@@ -142,3 +142,13 @@ test "a user can tell which row has the wrong length, even if a cell is out of r
   _ = Table(rows).round(grid, edit no_bits) catch UnevenRow(uneven) { refused_row = uneven.index }
   expect refused_row == 2
 }
+
+test "half cents that take turns all go to one person in a list, but not in a table" (byte: u8) {
+  cents = EvenGrid(Fraction(1, 100))
+  owed = List.filled(500, List.filled(2, Fraction(1, 200)))
+  var bits = ByteBits(List.filled(200, byte))
+  in_turn = Sequence.round_all(cents, owed.join([]), edit bits)
+  pay = Table(in_turn.chunks(2).map(row => copy row)).column_totals()
+  expect "{pay}" == if byte < 128 { "[5, 0]" } else { "[0, 5]" }
+  expect Table(owed).round(cents, edit bits).column_totals() == List.filled(2, Fraction(5, 2))
+}
