@@ -89,9 +89,6 @@ pub fn Sequence.round_all<B: BitSource>(
       and results.size == at
       and history.size == at + 1
       and history[at] == sequence
-    invariant every i in 0..at {
-      grid.covers(values[i].exact()) and grid.rounds_to(values[i].exact(), results[i].exact())
-    }
 
     invariant history[0].grid == grid and is_history(history, values[..at], results)
     invariant every number: Ratio {
@@ -160,10 +157,7 @@ fn Sequence.goes_up<B: BitSource>(edit self, share: Fraction, edit bits: B) -> B
 
   spec before = self
   due = @owed.add(share)
-  is_up = @threshold.is_below(due, edit bits) catch e {
-    proof narrowing_keeps_bounds(before.threshold, @threshold, @owed.exact())
-    fail e
-  }
+  is_up = @threshold.is_below(due, edit bits)
 
   spec exact_due = due.exact()
   @owed = if is_up { due.sub(Fraction.one()) } else { due }

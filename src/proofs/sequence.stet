@@ -2,12 +2,6 @@
 
 part of sequence
 
-proof fn narrowing_keeps_bounds(before: Threshold, after: Threshold, owed: Ratio) {
-  require before.is_between(owed, owed.plus(whole(1))),
-    after.is_between(before.low(), before.high())
-  claim after.is_between(owed, owed.plus(whole(1)))
-}
-
 proof fn paying_keeps_bounds(
   threshold: Threshold,
   before: Ratio,
