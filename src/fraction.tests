@@ -47,3 +47,10 @@ test "a sum of long values is in lowest terms, however much of it cancels" {
   sum = Fraction.power(3, 6_000).mul(Fraction.power(base, each(-9_001, -8_999, -8_900, -1, 0)))
   expect long.add(sum.sub(long)) == sum and long.sub(long) == Fraction(0)
 }
+
+test "so is a sum that's a short fraction but for its last digits" {
+  value = Fraction(1, 3).add(Fraction.power(10, -6_000))
+  sum = value.add(value)
+  expect sum.numerator == power_of_ten(6_000).add_int(3)
+  expect sum.denominator == power_of_ten(5_999).mul_int(15)
+}

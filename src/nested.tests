@@ -104,3 +104,32 @@ test "a tree is refused for its first value that's out of range, and its bits st
   expect tree.round(grid, edit bits) fails OutOfRange.too_low(value) and value == low
   expect bits.used == 1
 }
+
+test "a tree that's just one value is rounded or refused as that value is" {
+  tree: Nested = :value(Fraction(7, 3))
+  (byte, expected, used) = each((u8(0), 3, 2), (u8(255), 2, 1))
+  var bits = ByteBits([byte]), no_bits = ByteBits([])
+  expect tree.round(EvenGrid(Fraction(1)), edit bits) == :value(Fraction(expected))
+  expect bits.used == used
+
+  up_to_two = EvenGrid(Fraction(1), lowest: Fraction(0), highest: Fraction(2))
+  expect tree.round(up_to_two, edit no_bits) fails OutOfRange.too_high(value)
+    and value == Fraction(7, 3)
+}
+
+test "empty groups keep their places, and take no bits" {
+  grid = EvenGrid(Fraction(1))
+  hollow: Nested = :group([:group([]), :group([:group([])])])
+  var no_bits = ByteBits([]), bits = ByteBits([96])
+  expect hollow.round(grid, edit no_bits) == hollow
+
+  tree = around_an_empty_group([Fraction(1, 4), Fraction(1, 2), Fraction(3, 4), Fraction(-1, 3)])
+  expect tree.round(grid, edit bits) == around_an_empty_group([0, 1, 1, -1].map(n => Fraction(n)))
+  expect bits.used == 2
+}
+
+// Returns the tree [a, [b, [], [c]], d].
+fn around_an_empty_group(values: [Fraction]) -> Nested {
+  middle: Nested = :group([:value(values[1]), :group([]), Nested.group_of([values[2]])])
+  :group([:value(values[0]), middle, :value(values[3])])
+}

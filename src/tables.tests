@@ -103,6 +103,19 @@ test "halves that share no row or column still keep the total of whole rows" {
   ]
 }
 
+// Users keep their bytes to repeat a rounding, so the order of the gambles mustn't change.
+test "known bytes give a known table, whether it's wide, tall or square" {
+  (sevenths, expected, used) = each<(List<List<Int>>, List<List<Int>>, Int)>(
+    ([[1, 2, 3], [4, 5, 6]], [[0, 0, 1], [0, 1, 1]], 11),
+    ([[1, 4], [2, 5], [3, 6]], [[0, 0], [0, 1], [1, 1]], 11),
+    ([[1, 2, 3], [4, 5, 6], [2, 4, 1]], [[0, 1, 0], [1, 0, 1], [0, 1, 0]], 13),
+  )
+
+  var bits = ByteBits([90, 195, 150])
+  expect table_of(sevenths, 7).round(wholes, edit bits) == table_of(expected)
+  expect bits.used == used
+}
+
 test "a grid may have any origin, and a total may pass its end" {
   found = roundings(table_of([[-4, 12], [8, 12]]), fives)
   expect found == [fractions([-3, 12, 7, 12]), fractions([-8, 12, 12, 12])]

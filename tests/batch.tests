@@ -47,6 +47,15 @@ test "the next batch carries on from the next byte" {
   expect listed.round_batch(fractions([5]), edit bits) == fractions([10])
 }
 
+test "a batch may start in the middle of a byte" {
+  var bits = ByteBits([159, 160, 0])
+  expect wholes.round(Fraction(1, 2), edit bits) == Fraction(0)
+
+  // After that one bit, the next two bytes are 63 and 64.
+  expect wholes.round_batch(fractions([1, 1], 4), edit bits) == fractions([1, 0])
+  expect bits.used == 17
+}
+
 test "a batch is refused for its first value that's out of range, and draws no bits" {
   var bits = ByteBits(List.filled(each(0, 3), u8(0)))
   expect listed.round_batch(fractions([20, 51, -1]), edit bits) fails OutOfRange.too_high(high)

@@ -124,6 +124,21 @@ test "a refusal says which end the value is beyond" {
     and "{high}" == "3/2 is out of range: it's above the grid's highest value"
 }
 
+test "a grid with several faults is refused for the first" {
+  (five, one) = (Fraction(5), Fraction(1))
+  expect EvenGrid(Fraction(0), lowest: five, highest: one) fails step
+    and "{step}" == "a grid's step must be more than 0"
+  expect EvenGrid(Fraction(2), lowest: five, highest: one) fails end
+    and "{end}" == "the grid can't end at 5, which is between two of its steps"
+  expect FloatGrid(10, 1_000_001, 1_000_001, 1_000_001) fails digits
+    and "{digits}" == "a float grid can't have more than 1,000,000 digits"
+}
+
+test "a refusal says that a grid needs values, or a larger radix" {
+  expect ListedGrid([]) fails empty and "{empty}" == "a grid needs at least one value"
+  expect FloatGrid(1, 3, 0, 0) fails radix and "{radix}" == "a grid's radix must be at least 2"
+}
+
 test "a table adds up both ways with a user's own source of bits" {
   var bits = SystemBits {}
   owed = Table(List.filled(120, List.filled(3, Fraction(100, 3))))
