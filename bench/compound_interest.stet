@@ -3,13 +3,11 @@
 
 import dither { ByteBits, EvenGrid, Fraction, Nested, Sequence, Table }
 import random
+import ../test/helpers/checks { timed, verify, verify_error }
 
 const days = 10_950
 const cents = EvenGrid(Fraction(1, 100))
 const half: List<u8> = [128, 0, 0, 0, 0, 0, 0, 0]
-
-data Wrong { what: Text }
-data TooSlow { time: Duration }
 
 fn main() {
   check_decimal_rate()
@@ -55,48 +53,35 @@ fn check_sums(values: [Fraction], rate: Fraction) {
   growth = Fraction(1).add(rate)
   compounded = Fraction.from_integers(growth.numerator.pow(days), growth.denominator.pow(days))
   truth = Fraction(1_000).mul(compounded.sub(Fraction(1)))
-  verify("the sum", timed("sum", 10s, () => Fraction.sum(values)) == truth)
+  verify("the sum", timed("sum", () => Fraction.sum(values), 10s) == truth)
 
   group = Nested.group_of(values)
-  verify("the group's total", timed("group's total", 10s, () => group.total()) == truth)
+  verify("the group's total", timed("group's total", () => group.total(), 10s) == truth)
 }
 
 // Returns the results that a sequence, a list and a group all give, and the sequence's last drift.
 fn round_three_ways(values: [Fraction]) -> (List<Fraction>, Fraction) {
   var sequence = Sequence(cents), bits = ByteBits(half)
-  paid = timed("sequence", 10s, () => values.map(value => sequence.round(value, edit bits)))
+  paid = timed("sequence", () => values.map(value => sequence.round(value, edit bits)), 10s)
 
   bits = ByteBits(half)
-  verify("the list", timed("list", 10s, () => Sequence.round_all(cents, values, edit bits)) == paid)
+  verify("the list", timed("list", () => Sequence.round_all(cents, values, edit bits), 10s) == paid)
 
   bits = ByteBits(half)
   group = Nested.group_of(values)
-  rounded = timed("group", 10s, () => group.round(cents, edit bits))
+  rounded = timed("group", () => group.round(cents, edit bits), 10s)
   verify("the group", rounded == Nested.group_of(paid))
   (paid, sequence.drift())
 }
 
 fn check_table(name: Str, cells: Table, values: [Fraction]) {
   var rng = random.new(1), error = Fraction(0)
-  paid = timed(name, 30s, () => cells.round(cents, edit rng))
+  paid = timed(name, () => cells.round(cents, edit rng), 30s)
   verify("the table's total", in_cents([198_901, 198_902]).has(paid.total()))
   for day, payment in paid.rows.join([]) {
     error = error.add(payment.sub(values[day]))
-    verify("a running total", error.abs().compare(cents.step) < 0)
+    verify_error(error, cents.step)
   }
 }
 
 fn in_cents(amounts: [Int]) -> List<Fraction> { amounts.map(amount => Fraction(amount, 100)) }
-
-fn verify(what: Str, is_right: Bool) {
-  if not is_right { fail Wrong { what } }
-}
-
-fn timed<T, E>(name: Str, limit: Duration, work: fn() -> T fails E) -> T fails E | TooSlow {
-  start = Clock.monotonic()
-  answer = work()
-  time = Clock.monotonic() - start
-  Console.print("  {name}: {time}")
-  if time > limit { fail TooSlow { time } }
-  answer
-}

@@ -2,13 +2,12 @@
 
 import dither { ByteBits, EvenGrid, Fraction, Nested, OutOfRange, Sequence }
 import random
+import ./helpers/checks { Wrong, timed, verify }
+import ./helpers/ledger { ledger_of }
 
 const time_limit = 10s
 const wholes = EvenGrid(Fraction(1))
 const half: List<u8> = [128, 0, 0, 0, 0, 0, 0, 0]
-
-data Wrong { what: Text }
-data TooSlow { time: Duration }
 
 fn main() {
   Console.print("a half inside 1,000,000 groups")
@@ -23,11 +22,11 @@ fn check_wrapped_half() {
   depth = 1_000_000
   var tree: Nested = :value(Fraction(1, 2))
   for _ in 0..depth { tree = :group([tree]) }
-  verify("the total", timed("total", () => tree.total()) == Fraction(1, 2))
+  verify("the total", timed("total", () => tree.total(), time_limit) == Fraction(1, 2))
 
   for (byte, expected) in [(u8(0), 1), (u8(255), 0)] {
     var bits = ByteBits([byte])
-    var rounded = timed("round", () => tree.round(wholes, edit bits))
+    var rounded = timed("round", () => tree.round(wholes, edit bits), time_limit)
     for _ in 0..depth { verify("the depth", descend(edit rounded, 0) == []) }
     verify("the value", rounded == :value(Fraction(expected)))
   }
@@ -36,15 +35,15 @@ fn check_wrapped_half() {
 fn check_ledger() {
   var entries = List.filled(300_000, Fraction(1, 3)), bits = ByteBits(half)
   ledger = ledger_of(entries)
-  var rounded = timed("round", () => ledger.round(wholes, edit bits))
-  verify("the total", timed("total", () => ledger.total()) == Fraction(100_000))
+  var rounded = timed("round", () => ledger.round(wholes, edit bits), time_limit)
+  verify("the total", timed("total", () => ledger.total(), time_limit) == Fraction(100_000))
   verify("the rounded total", rounded.total() == Fraction(100_000))
-  for at in reverse 1..entries.size {
+  for at in reverse 0..entries.size {
     expected = Fraction(if at % 3 == 1 { 1 } else { 0 })
     verify("an entry", descend(edit rounded, 0) == [:value(expected)])
   }
 
-  verify("the first entry", rounded == :value(Fraction(0)))
+  verify("the deepest level", rounded == :group([]))
 
   entries[0] = Fraction(2)
   entries[entries.size - 1] = Fraction(-1)
@@ -76,10 +75,10 @@ fn check_random_levels() {
   }
 
   values = before.reversed() + after
-  verify("the total", timed("total", () => tree.total()) == Fraction.sum(values))
+  verify("the total", timed("total", () => tree.total(), time_limit) == Fraction.sum(values))
 
   var same_rng = copy rng
-  var rounded = timed("round", () => tree.round(wholes, edit rng))
+  var rounded = timed("round", () => tree.round(wholes, edit rng), time_limit)
   listed = Sequence.round_all(wholes, values, edit same_rng)
   var first = 0, last = listed.size - 1
   for level in levels.reversed() {
@@ -100,13 +99,6 @@ fn Sibling.holding(self, value: Fraction) -> Nested {
   }
 }
 
-// Groups everything so far with each new entry.
-fn ledger_of(entries: [Fraction]) -> Nested {
-  var ledger: Nested = :value(entries[0])
-  for entry in entries[1..] { ledger = :group([ledger, :value(entry)]) }
-  ledger
-}
-
 // Replaces a group with one of its members, and returns the others. Deep trees are compared a level
 // at a time, since `==` would run out of stack.
 fn descend(edit tree: Nested, at: Int) -> List<Nested> {
@@ -114,17 +106,4 @@ fn descend(edit tree: Nested, at: Int) -> List<Nested> {
   var others = replace(edit members, [])
   tree = others.remove(at)
   others
-}
-
-fn verify(what: Str, is_right: Bool) {
-  if not is_right { fail Wrong { what } }
-}
-
-fn timed<T, E>(name: Str, work: fn() -> T fails E) -> T fails E | TooSlow {
-  start = Clock.monotonic()
-  answer = work()
-  time = Clock.monotonic() - start
-  Console.print("  {name}: {time}")
-  if time > time_limit { fail TooSlow { time } }
-  answer
 }

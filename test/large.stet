@@ -2,11 +2,9 @@
 
 import dither { ByteBits, EvenGrid, FloatGrid, Fraction, Grid, ListedGrid, Nested, Sequence }
 import random
+import ./helpers/checks { timed, verify, verify_error }
 
 const count = 200_000
-
-data Missed { error: Fraction }
-data WrongBitCount { used: Int }
 
 fn main() {
   var rng = random.new(1)
@@ -24,7 +22,7 @@ fn main() {
   timed("batch in bfloat16", () => {
     var bits = ByteBits(rng.bytes(count))
     results = FloatGrid.bfloat16().round_batch(values, edit bits)
-    if bits.used != 8 * count { fail WrongBitCount { used: bits.used } }
+    verify("the count of bits, {bits.used}", bits.used == 8 * count)
     check_near(Fraction.sum(results), Fraction.sum(values), Fraction(2_000_000))
   })
 
@@ -46,7 +44,7 @@ fn main() {
     var sequence = Sequence(cents)
     for n in 1..=30_000 {
       _ = sequence.round(Fraction(1, n), edit rng)
-      check_near(sequence.drift(), Fraction(0), cents.step)
+      verify_error(sequence.drift(), cents.step)
     }
   })
 
@@ -73,12 +71,5 @@ fn round_together(grid: EvenGrid, values: [Fraction], edit rng: random.Rng) {
 }
 
 fn check_near(total: Fraction, truth: Fraction, limit: Fraction) {
-  error = total.sub(truth)
-  if error.abs().compare(limit) >= 0 { fail Missed { error } }
-}
-
-fn timed<E>(name: Str, work: fn() fails E) fails E {
-  start = Clock.monotonic()
-  work()
-  Console.print("{name}: {Clock.monotonic() - start}")
+  verify_error(total.sub(truth), limit)
 }

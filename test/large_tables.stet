@@ -2,11 +2,9 @@
 
 import dither { EvenGrid, Fraction, Table }
 import random
+import ./helpers/checks { timed, verify_error }
 
 const time_limit = 10s
-
-data Missed { error: Fraction }
-data TooSlow { time: Duration }
 
 fn main() {
   for (height, width) in [(5_000, 12), (12, 5_000), (200, 200)] {
@@ -39,11 +37,7 @@ fn round_amounts(name: Str, height: Int, width: Int, amount: fn(Int, Int) -> Int
 fn round_and_check(name: Str, cells: Table) {
   cents = EvenGrid(Fraction(1, 100))
   var rng = random.new(1)
-  start = Clock.monotonic()
-  rounded = cells.round(cents, edit rng)
-  time = Clock.monotonic() - start
-  Console.print("{name}: {time}")
-  if time > time_limit { fail TooSlow { time } }
+  rounded = timed(name, () => cells.round(cents, edit rng), time_limit)
 
   var down = List.filled(cells.rows[0].size, Fraction(0)), whole_rows = Fraction(0)
   for i, row in cells.rows {
@@ -63,5 +57,5 @@ fn round_and_check(name: Str, cells: Table) {
 
 fn add_error(edit total: Fraction, error: Fraction, limit: Fraction) {
   total = total.add(error)
-  if total.abs().compare(limit) >= 0 { fail Missed { error: total } }
+  verify_error(total, limit)
 }

@@ -1,8 +1,10 @@
 // No call that keeps a total may spend a long gcd on each value, whatever the rate of interest and
 // however its days are arranged. The limits are counted in such gcds, so they suit any machine.
 
-import dither { EvenGrid, Fraction, Nested, Sequence, Table }
+import dither { EvenGrid, Fraction, Sequence, Table }
 import random
+import ./helpers/checks { time_within }
+import ./helpers/ledger { ledger_of }
 
 const count = 40
 const cents = EvenGrid(Fraction(1, 100))
@@ -18,8 +20,6 @@ table Call     | totals: Int {
   ledger       | 1
   two_columns  | 4
 }
-
-data TooSlow { what: Text, limit: Duration }
 
 fn main() {
   var rng = random.new(1)
@@ -38,7 +38,7 @@ fn check_interest(edit rng: random.Rng) {
       values = arrange(days, order, edit rng)
       for call in Call.all {
         limit = gcd_time * (2 * count * call.totals) / 3
-        time = check_time("{call} at {rate}, {order}", limit, () => run(call, values, edit rng))
+        time = time_within("{call} at {rate}, {order}", limit, () => run(call, values, edit rng))
         worst = max(worst, time.float_seconds() / limit.float_seconds())
       }
     }
@@ -53,7 +53,7 @@ fn check_decay(edit rng: random.Rng) {
   left = late_days(Fraction(-3, 100))
   losses = [Fraction(1).sub(left[0])] + left.map(balance => balance.mul(Fraction(3, 100)))
   limit = time_of_gcd(left[..8]) * (2 * count) / 3
-  time = check_time("a decay", limit, () => run(:sum, losses, edit rng))
+  time = time_within("a decay", limit, () => run(:sum, losses, edit rng))
   Console.print("a decay took {time}, with a limit of {limit}")
 }
 
@@ -63,7 +63,7 @@ fn check_nearly_short(edit rng: random.Rng) {
   tiny = Fraction.power(10, -45_000)
   values = List.filled_by(2_000, _ => Fraction(rng.below(100_000), 1_000).add(tiny))
   limit = time_of_gcd(late_days(Fraction(1, 10))[..8]) * values.size / 40
-  time = check_time("nearly short values", limit, () => run(:sum, values, edit rng))
+  time = time_within("nearly short values", limit, () => run(:sum, values, edit rng))
   Console.print("nearly short values took {time}, with a limit of {limit}")
 }
 
@@ -112,13 +112,6 @@ fn run(call: Call, values: [Fraction], edit rng: random.Rng) {
   }
 }
 
-// Groups everything so far with each new value.
-fn ledger_of(values: [Fraction]) -> Nested {
-  var ledger: Nested = :group([])
-  for value in values { ledger = :group([ledger, :value(value)]) }
-  ledger
-}
-
 fn time_of_gcd(values: [Fraction]) -> Duration {
   start = Clock.monotonic()
   for value in values {
@@ -127,17 +120,4 @@ fn time_of_gcd(values: [Fraction]) -> Duration {
   }
 
   (Clock.monotonic() - start) / values.size
-}
-
-// Tries up to three times to keep to the limit, which leaves out the pauses of a busy machine.
-fn check_time<E>(what: Str, limit: Duration, work: fn() fails E) -> Duration fails E | TooSlow {
-  for _ in 0..3 {
-    start = Clock.monotonic()
-    work()
-    time = Clock.monotonic() - start
-    if time <= limit { return time }
-    Console.print("{what} took {time}")
-  }
-
-  fail TooSlow { what, limit }
 }
