@@ -2,7 +2,7 @@
 
 import dither { ByteBits, EvenGrid, Fraction, Nested, OutOfRange, Sequence }
 import random
-import ./helpers/checks { Wrong, timed, verify }
+import ./helpers/checks { Wrong, timed, verify, verify_error }
 import ./helpers/ledger { ledger_of }
 
 const time_limit = 10s
@@ -16,6 +16,8 @@ fn main() {
   check_ledger()
   Console.print("1,000,000 levels of random shape")
   check_random_levels()
+  Console.print("10,000 levels of 20 values each")
+  check_wide_levels()
 }
 
 fn check_wrapped_half() {
@@ -97,6 +99,16 @@ fn Sibling.holding(self, value: Fraction) -> Nested {
     :group_of_one => Nested.group_of([value])
     :empty_group => :group([])
   }
+}
+
+fn check_wide_levels() {
+  var rng = random.new(1), tree: Nested = :group([])
+  values = List.filled_by(200_000, _ => Fraction(rng.below(1_000_000), 1 + rng.below(12)))
+  for level in values.chunks(20) { tree = :group([Nested.group_of(level), tree]) }
+
+  cents = EvenGrid(Fraction(1, 100))
+  rounded = timed("round", () => tree.round(cents, edit rng), time_limit)
+  verify_error(rounded.total().sub(Fraction.sum(values)), cents.step)
 }
 
 // Replaces a group with one of its members, and returns the others. Deep trees are compared a level

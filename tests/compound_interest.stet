@@ -1,5 +1,5 @@
 // Rounds and adds up 30 years of exact daily interest with the built package, and prints how long
-// each call took. The last values have over 40,000 digits.
+// each call took. The last values have over 40,000 digits. test/compound_interest.sh runs this.
 
 import dither { ByteBits, EvenGrid, Fraction, Nested, Sequence, Table }
 import random

@@ -1,6 +1,7 @@
-// Runs large inputs through the built package, and prints how long each took.
+// Rounds long lists with the built package, a value at a time, as batches and as sequences, and
+// prints how long each took.
 
-import dither { ByteBits, EvenGrid, FloatGrid, Fraction, Grid, ListedGrid, Nested, Sequence }
+import dither { ByteBits, EvenGrid, FloatGrid, Fraction, Grid, ListedGrid, Sequence }
 import random
 import ./helpers/checks { timed, verify, verify_error }
 
@@ -46,17 +47,6 @@ fn main() {
       _ = sequence.round(Fraction(1, n), edit rng)
       verify_error(sequence.drift(), cents.step)
     }
-  })
-
-  timed("groups 10,000 deep", () => {
-    var tree: Nested = :group([])
-    for start in 0..count by count / 10_000 {
-      var members: List<Nested> = [Nested.group_of(values[start..start + count / 10_000])]
-      members.push(tree)
-      tree = :group(members)
-    }
-
-    check_near(tree.round(cents, edit rng).total(), Fraction.sum(values), cents.step)
   })
 }
 
