@@ -1,5 +1,5 @@
 import ./bits { ByteBits, OutOfBits }
-import ./odds { long_odds }
+import ./testing/odds { long_odds }
 
 // Returns whether each value's number is below the limit, and how many bytes that took in all.
 fn compare_all(count: Size, limit: Fraction, bytes: [u8]) -> (List<Bool>, Int) {

@@ -1,4 +1,4 @@
-import ./odds { expect_rounds_among, long_odds }
+import ./testing/odds { expect_rounds_among, long_odds }
 
 test "a negative value's lower neighbor is the one further from zero" {
   neighbors = EvenGrid(Fraction(1, 10)).neighbors(Fraction(-1, 3))

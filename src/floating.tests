@@ -1,4 +1,4 @@
-import ./odds { expect_rounds_among }
+import ./testing/odds { expect_rounds_among }
 import ./bits { ByteBits }
 
 // Writes out every value of a small format, from its digits and exponents.

@@ -1,4 +1,4 @@
-import ./odds { expect_rounds_among }
+import ./testing/odds { expect_rounds_among }
 
 test "a value goes to the nearer neighbor more often" {
   coins = ListedGrid([Fraction(25), Fraction(1), Fraction(10), Fraction(5)])

@@ -1,6 +1,6 @@
 import random
 import ./bits { ByteBits }
-import ./odds { expect_unbiased_wholes, long_odds }
+import ./testing/odds { expect_unbiased_wholes, long_odds }
 
 // A generated tree, whose values are counted in twelfths.
 type Shape = leaf(i8) | branch(List<Shape>)

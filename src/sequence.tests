@@ -1,6 +1,6 @@
 import random
 import ./bits { ByteBits, OutOfBits }
-import ./odds { Bracket, expect_unbiased, expect_unbiased_wholes, long_odds, outcomes }
+import ./testing/odds { Bracket, expect_unbiased, expect_unbiased_wholes, long_odds, outcomes }
 
 test "tiny updates add up, where rounding to the nearest step would lose them all" (seed: Int) {
   var sequence = Sequence(EvenGrid(Fraction(1))), rng = random.new(seed), total = Fraction(0)

@@ -1,6 +1,7 @@
 // These follow every gamble both ways, so the odds that they find are exact.
 
-import ./odds { expect_table_totals_near, long_odds }
+import ./testing/odds { long_odds }
+import ./testing/table_totals { expect_table_totals_near }
 
 // One way for the gambles to go: each cell's result, as 0 or 1, and the chance of getting there.
 data Ending { cells: List<List<Fraction>>, chance: Fraction, gamble_count: Int }

@@ -1,10 +1,8 @@
 import random
 import ./bits { ByteBits, OutOfBits }
-import ./odds { Bracket, expect_table_totals_near, expect_unbiased, outcomes }
-
-fn fractions(numerators: [Int], denominator: Int = 1) -> List<Fraction> {
-  numerators.map(numerator => Fraction(numerator, denominator))
-}
+import ./testing/fractions { fractions }
+import ./testing/odds { Bracket, expect_unbiased, outcomes }
+import ./testing/table_totals { expect_table_totals_near }
 
 fn table_of(numerators: [List<Int>], denominator: Int = 1) -> Table {
   Table(numerators.map(row => fractions(row, denominator)))

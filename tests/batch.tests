@@ -4,14 +4,11 @@ import dither {
   BitSource, ByteBits, EvenGrid, FloatGrid, Fraction, Grid, ListedGrid, OutOfBits, OutOfRange,
 }
 import random
+import ../src/testing/fractions { fractions }
 
 const wholes = EvenGrid(Fraction(1))
 const cents = EvenGrid(Fraction(1, 100))
 const listed = ListedGrid(fractions([0, 10, 50]))
-
-fn fractions(numerators: [Int], denominator: Int = 1) -> List<Fraction> {
-  numerators.map(numerator => Fraction(numerator, denominator))
-}
 
 // Rounds a batch, and expects it to use just these bytes, though there's another to draw on.
 fn rounded(grid: any Grid, values: [Fraction], bytes: [u8]) -> List<Fraction> {
