@@ -45,8 +45,7 @@ pub fn Grid.round<B: BitSource>(self, value: Fraction, edit bits: B) -> Fraction
 
   neighbors = @neighbors(value)
   proof @neighbors_are_roundings(value.exact(), neighbors)
-  var threshold = Threshold()
-  neighbors.choose(edit threshold, edit bits)
+  neighbors.choose(edit bits)
 }
 
 // Rounds each value with a byte of its own, so that with the same bits, changing one value never
@@ -229,20 +228,19 @@ internal proof fn Neighbors.are_nearest(self, value: Ratio, point: Ratio) {
   }
 }
 
-// Goes up if the threshold is below the chance of going up, and otherwise down.
-fn Neighbors.choose<B: BitSource>(self, edit threshold: Threshold, edit bits: B) -> Fraction
-    fails B.Failure {
+// Goes up with a chance of `chance_up`, and otherwise down.
+fn Neighbors.choose<B: BitSource>(self, edit bits: B) -> Fraction fails B.Failure {
   claim if succeeds {
-    (result == @above and threshold.high().is_at_most(@chance_up.exact()))
-      or (result == @below and @chance_up.exact().is_at_most(threshold.low()))
+    result == @below or (result == @above and whole(0).is_below(@chance_up.exact()))
   }
 
   claim if succeeds {
     every number: Ratio {
-      if (old threshold).spells(old bits, number) { result == @chosen_by(number) }
+      if is_spelled_by(number, old bits) { result == @chosen_by(number) }
     }
   }
 
+  var threshold = Threshold()
   if threshold.is_below(@chance_up, edit bits) { @above } else { @below }
 }
 
