@@ -10,12 +10,14 @@
 
 pub module
 
+import ./src/bad_grid
 import ./src/bits
 import ./src/even
 import ./src/floating
 import ./src/fraction
 import ./src/grid
 import ./src/listed
+import ./src/neighbors
 import ./src/nested
 import ./src/ratio
 import ./src/sequence
@@ -28,7 +30,7 @@ pub trait Grid = grid.Grid
 pub type EvenGrid = even.EvenGrid
 pub type FloatGrid = floating.FloatGrid
 pub type ListedGrid = listed.ListedGrid
-pub type Neighbors = grid.Neighbors
+pub type Neighbors = neighbors.Neighbors
 
 // Rounding many values on an even grid, with their totals kept close.
 pub type Sequence = sequence.Sequence
@@ -41,7 +43,7 @@ pub type ByteBits = bits.ByteBits
 
 // Failures.
 pub type OutOfRange = grid.OutOfRange
-pub type BadGrid = grid.BadGrid
+pub type BadGrid = bad_grid.BadGrid
 pub type UnevenRow = tables.UnevenRow
 pub type OutOfBits = bits.OutOfBits
 

@@ -2,9 +2,11 @@
 
 part proofs/even
 
+import ./bad_grid { BadGrid }
 import ./fraction { Fraction }
-import ./grid { BadGrid, Grid, Neighbors, OutOfRange }
-import ./ratio { Ratio, Whole, order_is_transitive, whole }
+import ./grid { Grid, OutOfRange }
+import ./neighbors { Neighbors }
+import ./ratio { Ratio, Whole, whole }
 
 // The values `origin + n * step` for whole numbers n, within the ends if there are any.
 pub type EvenGrid {

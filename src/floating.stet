@@ -3,10 +3,16 @@
 part proofs/floating
 
 import big
+import ./bad_grid { BadGrid }
 import ./even { is_on_step, neighbors_by_step }
 import ./fraction { Fraction }
-import ./grid { BadGrid, Grid, Neighbors, OutOfRange, float_limit }
+import ./grid { Grid, OutOfRange }
+import ./neighbors { Neighbors }
 import ./ratio { Ratio, Whole, order_is_transitive, power, whole }
+
+// The most digits that a float grid can have, and the farthest from 0 that all its exponents can
+// be.
+internal const float_limit = 1_000_000
 
 // The values ±d.dd…d × radix^exponent, as in IEEE 754. The first digit may be 0, so zero and the
 // subnormal numbers are on the grid. The infinities aren't.

@@ -1,10 +1,12 @@
 // What every kind of grid has in common: finding a value's neighbors, and choosing between them.
 
+part proofs/grid
+
 import ./batch { BatchBytes, own_number }
 import ./bits { BitSource, is_spelled_by }
 import ./fraction { Fraction }
-import ./ratio { Ratio, order_is_transitive, whole }
-import ./threshold { Threshold }
+import ./neighbors { Neighbors }
+import ./ratio { Ratio }
 
 // A set of allowed values.
 pub trait Grid {
@@ -25,6 +27,18 @@ pub trait Grid {
         if @has(point) { not result.have_between(point) }
       }
     }
+}
+
+// A value that's beyond one of the grid's ends. No choice of grid values could average out to it.
+pub type OutOfRange = too_low(Fraction) | too_high(Fraction)
+
+OutOfRange is Shown {
+  fn text(self) -> Text {
+    match self {
+      :too_low(value) => "{value} is out of range: it's below the grid's lowest value"
+      :too_high(value) => "{value} is out of range: it's above the grid's highest value"
+    }
+  }
 }
 
 // Rounds a value to one of its neighbors, so that the average result is the value itself. It takes
@@ -122,6 +136,8 @@ fn Grid.all_neighbors(self, values: [Fraction]) -> List<Neighbors> fails OutOfRa
   found
 }
 
+// The claims above are written in terms of these definitions, which are never compiled.
+
 // Whether `rounded` is on the grid, and `value` gets there without passing or leaving a grid value.
 pub spec fn Grid.rounds_to(self, value: Ratio, rounded: Ratio) -> Bool {
   @has(rounded) and every point: Ratio {
@@ -157,183 +173,5 @@ pub spec fn Grid.refuses_first(self, values: [Fraction], problem: OutOfRange) ->
     (every earlier in values[..at] { @covers(earlier.exact()) })
       and not @covers(value.exact())
       and @rightly_refuses(value, problem)
-  }
-}
-
-internal proof fn Grid.neighbors_are_roundings(self, value: Ratio, neighbors: Neighbors) {
-  require neighbors.surround(value), @has(neighbors.below.exact()), @has(neighbors.above.exact())
-  require every point: Ratio {
-    if @has(point) { not neighbors.have_between(point) }
-  }
-
-  claim @rounds_to(value, neighbors.below.exact()) and @rounds_to(value, neighbors.above.exact())
-  claim if @has(value) {
-    neighbors.below.exact().equals(value) and neighbors.above.exact().equals(value)
-  }
-
-  prove every point: Ratio {
-    if @has(point) {
-      (if point.is_at_most(value) {
-        point.is_at_most(neighbors.below.exact()) and point.is_at_most(neighbors.above.exact())
-      })
-        and if value.is_at_most(point) {
-          neighbors.above.exact().is_at_most(point) and neighbors.below.exact().is_at_most(point)
-        }
-    }
-  } by {
-    neighbors.are_nearest(value, point)
-  }
-}
-
-// The two results that a value can have. For a value on the grid, both are the value itself.
-pub type Neighbors {
-  pub readonly below: Fraction,
-  pub readonly above: Fraction,
-  pub readonly chance_up: Fraction,
-}
-  claim whole(0).is_at_most(@chance_up.exact()) and @chance_up.exact().is_below(whole(1))
-
-// Whether the neighbors are on each side of a value, or both on it, with odds that average out to
-// it.
-pub spec fn Neighbors.surround(self, value: Ratio) -> Bool {
-  (below, above, chance) = (@below.exact(), @above.exact(), @chance_up.exact())
-  average = below.plus(chance.times(above.minus(below)))
-  is_on_grid = below.equals(value) and above.equals(value) and chance.equals(whole(0))
-  average.equals(value) and (is_on_grid or @have_between(value))
-}
-
-pub spec fn Neighbors.have_between(self, point: Ratio) -> Bool {
-  @below.exact().is_below(point) and point.is_below(@above.exact())
-}
-
-// The neighbor that a number from 0 to 1 chooses. A share `chance_up` of them choose the one above.
-pub spec fn Neighbors.chosen_by(self, number: Ratio) -> Fraction {
-  if number.is_below(@chance_up.exact()) { @above } else { @below }
-}
-
-// Whether the neighbors are one step apart, unless there's no choice between them.
-pub spec fn Neighbors.are_apart_by(self, step: Ratio) -> Bool {
-  @chance_up.exact().top == 0 or @above.exact().equals(@below.exact().plus(step))
-}
-
-// A point that isn't between the neighbors is no nearer to the value than they are.
-internal proof fn Neighbors.are_nearest(self, value: Ratio, point: Ratio) {
-  require @surround(value), not @have_between(point)
-  claim if point.is_at_most(value) {
-    point.is_at_most(@below.exact()) and point.is_at_most(@above.exact())
-  }
-
-  claim if value.is_at_most(point) {
-    @above.exact().is_at_most(point) and @below.exact().is_at_most(point)
-  }
-}
-
-// Goes up with a chance of `chance_up`, and otherwise down.
-fn Neighbors.choose<B: BitSource>(self, edit bits: B) -> Fraction fails B.Failure {
-  claim if succeeds {
-    result == @below or (result == @above and whole(0).is_below(@chance_up.exact()))
-  }
-
-  claim if succeeds {
-    every number: Ratio {
-      if is_spelled_by(number, old bits) { result == @chosen_by(number) }
-    }
-  }
-
-  var threshold = Threshold()
-  if threshold.is_below(@chance_up, edit bits) { @above } else { @below }
-}
-
-// Returns the neighbors of a value that's at least `below`, and less than `above`.
-internal fn Neighbors.between(below: Fraction, value: Fraction, above: Fraction) -> Neighbors {
-  proved require below.exact().is_at_most(value.exact()) and value.exact().is_below(above.exact())
-  claim result.surround(value.exact())
-  claim result.below == below
-  claim result.above == if below.exact().equals(value.exact()) { below } else { above }
-
-  if value.compare(below) == 0 { return Neighbors.on_grid(below) }
-  rise = value.sub(below)
-  gap = above.sub(below)
-  chance_up = rise.div(gap)
-  proof share_of_gap(
-    below.exact(),
-    value.exact(),
-    above.exact(),
-    rise.exact(),
-    gap.exact(),
-    chance_up.exact(),
-  )
-  Neighbors { below, above, chance_up }
-}
-
-proof fn share_of_gap(
-  below: Ratio,
-  value: Ratio,
-  above: Ratio,
-  rise: Ratio,
-  gap: Ratio,
-  share: Ratio,
-) {
-  require below.is_below(value), value.is_below(above)
-  require rise.equals(value.minus(below)),
-    gap.equals(above.minus(below)),
-    share.times(gap).equals(rise)
-  claim whole(0).is_below(share) and share.is_below(whole(1))
-  claim below.plus(share.times(above.minus(below))).equals(value)
-
-  prove whole(0).is_below(rise)
-  prove value.minus(below).is_below(above.minus(below))
-
-  order_is_transitive(rise, value.minus(below), above.minus(below))
-  order_is_transitive(rise, above.minus(below), gap)
-  order_is_transitive(whole(0), rise, gap)
-  order_is_transitive(share.times(gap), rise, gap)
-  prove share.times(above.minus(below)).equals(rise)
-}
-
-internal fn Neighbors.on_grid(value: Fraction) -> Neighbors {
-  claim result.below == value and result.above == value and result.chance_up.exact().top == 0
-
-  Neighbors { below: value, above: value, chance_up: Fraction.zero() }
-}
-
-// A value that's beyond one of the grid's ends. No choice of grid values could average out to it.
-pub type OutOfRange = too_low(Fraction) | too_high(Fraction)
-
-OutOfRange is Shown {
-  fn text(self) -> Text {
-    match self {
-      :too_low(value) => "{value} is out of range: it's below the grid's lowest value"
-      :too_high(value) => "{value} is out of range: it's above the grid's highest value"
-    }
-  }
-}
-
-// The most digits that a float grid can have, and the farthest from 0 that all its exponents can
-// be.
-internal const float_limit = 1_000_000
-
-// Why a grid couldn't be made.
-pub type BadGrid =
-  | no_values
-  | step_not_positive
-  | end_between_steps(Fraction)
-  | radix_below_two
-  | too_many_digits
-  | exponents_too_high
-  | exponents_too_low
-
-BadGrid is Shown {
-  fn text(self) -> Text {
-    limit = float_limit.with_commas()
-    match self {
-      :no_values => "a grid needs at least one value"
-      :step_not_positive => "a grid's step must be more than 0"
-      :end_between_steps(end) => "the grid can't end at {end}, which is between two of its steps"
-      :radix_below_two => "a grid's radix must be at least 2"
-      :too_many_digits => "a float grid can't have more than {limit} digits"
-      :exponents_too_high => "a float grid's lowest exponent can't be above {limit}"
-      :exponents_too_low => "a float grid's highest exponent can't be below -{limit}"
-    }
   }
 }

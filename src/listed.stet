@@ -1,7 +1,9 @@
 // A grid whose values are listed by hand.
 
+import ./bad_grid { BadGrid }
 import ./fraction { Fraction }
-import ./grid { BadGrid, Grid, Neighbors, OutOfRange }
+import ./grid { Grid, OutOfRange }
+import ./neighbors { Neighbors }
 import ./ratio { Ratio, order_is_transitive }
 
 pub type ListedGrid { pub readonly points: List<Fraction> }

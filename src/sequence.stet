@@ -9,7 +9,8 @@ part proofs/sequence
 import ./bits { BitSource, is_spelled_by }
 import ./even { EvenGrid }
 import ./fraction { Fraction, exact_sum }
-import ./grid { Grid, Neighbors, OutOfRange }
+import ./grid { Grid, OutOfRange }
+import ./neighbors { Neighbors }
 import ./ratio { Ratio, order_is_transitive, whole }
 import ./threshold { Threshold }
 

@@ -16,7 +16,8 @@ import ./coins { Coins, Gamble, Side }
 import ./even { EvenGrid }
 import ./forest { Forest }
 import ./fraction { Fraction }
-import ./grid { Grid, Neighbors, OutOfRange }
+import ./grid { Grid, OutOfRange }
+import ./neighbors { Neighbors }
 import ./ratio { Ratio, whole }
 
 // A rounding that's under way. Settle each `next_gamble`, and then read the `results`.

@@ -7,8 +7,9 @@
 
 import ../even { EvenGrid, is_on_step, steps_add_up }
 import ../fraction { Fraction, exact_sum }
-import ../grid { Grid, Neighbors }
-import ../ratio { Ratio, Whole, equality_is_transitive, order_is_transitive, whole }
+import ../grid { Grid }
+import ../neighbors { Neighbors }
+import ../ratio { Ratio, Whole, whole }
 import ../sequence { are_chosen_by, equal_drifts_fit_alike, error_in_steps, is_drift_for }
 
 pub spec fn is_chance(chance: Ratio) -> Bool {
