@@ -3,7 +3,7 @@
 // These claims are about the harm that a user fears, and not about how the package avoids it. Those
 // that take a ByteBits hold for every string of bits, fair or not.
 
-import ./src/batch { byte_at, own_byte_comes_first }
+import ./src/batch_bytes { byte_at, own_byte_comes_first }
 import ./src/bits { BitSource, ByteBits, is_spelled_by }
 import ./src/coins { Gamble }
 import ./src/even {
