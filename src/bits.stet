@@ -1,5 +1,7 @@
 // Where the randomness comes from.
 
+part proofs/bits
+
 import random
 import ./ratio { Ratio, Whole, whole }
 
@@ -63,27 +65,6 @@ spec fn generates_digits(rng: random.Rng, number: Ratio, count: Int) -> Bool {
   (drawn, after) = drawn_from(rng)
   first_digit(number) == (drawn >= 1 << 63)
     and generates_digits(after, later_digits(number), count - 1)
-}
-
-proof fn generates_digits_in_turn(rng: random.Rng) {
-  claim every number: Ratio {
-    if rng.spells(number) {
-      first_digit(number) == (drawn_from(rng).0 >= 1 << 63)
-        and drawn_from(rng).1.spells(later_digits(number))
-    }
-  }
-
-  prove every number: Ratio {
-    every count: Whole {
-      if rng.spells(number) {
-        first_digit(number) == (drawn_from(rng).0 >= 1 << 63)
-          and generates_digits(drawn_from(rng).1, later_digits(number), count.value)
-      }
-    }
-  } by {
-    one_more = Whole { value: max(count.value, 0) + 1 }
-    prove generates_digits(rng, number, one_more.value)
-  }
 }
 
 // Returns a generator's next number, and its state after that. A claim can't call `next` itself.
