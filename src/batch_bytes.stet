@@ -136,7 +136,7 @@ pub spec fn own_number(number: Ratio, at: Int, count: Int) -> Ratio {
 
 // The number that its digits make, from `place` on.
 spec fn own_digits_from(place: Int, number: Ratio, at: Int, count: Int) -> Ratio {
-  claim if is_in_unit(number) { is_in_unit(result) }
+  claim if number.is_in_unit() { result.is_in_unit() }
   decreases count - place
 
   if place >= count { return after_bytes(number, place) }
@@ -152,7 +152,7 @@ spec fn source_place(place: Int, at: Int, count: Int) -> Int {
 }
 
 spec fn are_first_bytes<B: BitSource>(bytes: [u8], bits: B, number: Ratio) -> Bool {
-  is_in_unit(number)
+  number.is_in_unit()
     and (every at, byte in bytes { byte == byte_at(number, at) })
     and is_spelled_by(after_bytes(number, bytes.size), bits)
 }
@@ -161,7 +161,7 @@ spec fn are_first_bytes<B: BitSource>(bytes: [u8], bits: B, number: Ratio) -> Bo
 pub spec fn byte_at(number: Ratio, place: Int) -> Int { first_byte(after_bytes(number, place)) }
 
 spec fn after_bytes(number: Ratio, count: Int) -> Ratio {
-  claim if is_in_unit(number) { is_in_unit(result) }
+  claim if number.is_in_unit() { result.is_in_unit() }
   decreases count
 
   if count <= 0 { number } else { later_bytes(after_bytes(number, count - 1)) }
@@ -175,5 +175,3 @@ spec fn later_bytes(number: Ratio) -> Ratio { shifted(number, 256, first_byte(nu
 spec fn shifted(number: Ratio, scale: Int, digits: Int) -> Ratio {
   Ratio { top: scale * number.top - digits * number.bottom, bottom: number.bottom }
 }
-
-spec fn is_in_unit(number: Ratio) -> Bool { 0 <= number.top < number.bottom }

@@ -3,7 +3,7 @@
 part proofs/bits
 
 import random
-import ./ratio { Ratio, Whole, whole }
+import ./ratio { Ratio, Whole }
 
 // A supply of random bits. Rounding is unbiased if each is an independent toss of a fair coin.
 pub trait BitSource {
@@ -28,7 +28,7 @@ pub trait BitSource {
 // Whether a number is from 0 to 1, and has the bits to come as its digits. Fair bits are as likely
 // to spell any such number as any other.
 pub spec fn is_spelled_by<B: BitSource>(number: Ratio, bits: B) -> Bool {
-  whole(0).is_at_most(number) and number.is_below(whole(1)) and bits.spells(number)
+  number.is_in_unit() and bits.spells(number)
 }
 
 // The first binary digit after the point, of a number from 0 to 1.

@@ -13,7 +13,7 @@ pub type Neighbors {
   pub readonly above: Fraction,
   pub readonly chance_up: Fraction,
 }
-  claim whole(0).is_at_most(@chance_up.exact()) and @chance_up.exact().is_below(whole(1))
+  claim @chance_up.exact().is_in_unit()
 
 // Returns the neighbors of a value that's at least `below`, and less than `above`.
 internal fn Neighbors.between(below: Fraction, value: Fraction, above: Fraction) -> Neighbors {

@@ -22,6 +22,9 @@ pub spec fn Ratio.is_at_most(self, other: Ratio) -> Bool {
   @top * other.bottom <= other.top * @bottom
 }
 
+// Whether a number is from 0 to 1, and isn't 1, as a chance of going up or a random number is.
+pub spec fn Ratio.is_in_unit(self) -> Bool { 0 <= @top < @bottom }
+
 pub spec fn Ratio.plus(self, other: Ratio) -> Ratio {
   Ratio { top: @top * other.bottom + other.top * @bottom, bottom: @bottom * other.bottom }
 }

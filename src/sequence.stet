@@ -143,7 +143,7 @@ pub spec fn is_drift_for(drift: Ratio, step: Ratio, number: Ratio) -> Bool {
 // Adds a part of a step to what's owed, and pays a whole one once that passes the threshold.
 fn Sequence.goes_up<B: BitSource>(edit self, share: Fraction, edit bits: B) -> Bool
     fails B.Failure {
-  proved require whole(0).is_at_most(share.exact()) and share.exact().is_below(whole(1))
+  proved require share.exact().is_in_unit()
   claim @follows(old self)
   claim if fails { @owed == old @owed }
   claim if succeeds {

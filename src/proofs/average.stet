@@ -12,10 +12,6 @@ import ../neighbors { Neighbors }
 import ../ratio { Ratio, Whole, whole }
 import ../sequence { are_chosen_by, equal_drifts_fit_alike, error_in_steps, is_drift_for }
 
-pub spec fn is_chance(chance: Ratio) -> Bool {
-  whole(0).is_at_most(chance) and chance.is_below(whole(1))
-}
-
 // The error of the neighbor that a number chooses.
 pub spec fn error_by(chance: Ratio, number: Ratio) -> Ratio {
   whole(if number.is_below(chance) { 1 } else { 0 }).minus(chance)
@@ -33,16 +29,16 @@ spec fn total_error(chance: Ratio, done: Int, count: Int) -> Ratio {
 }
 
 proof fn one_more_error(chance: Ratio, done: Int, count: Int) {
-  require is_chance(chance), 0 <= done < count
+  require chance.is_in_unit(), 0 <= done < count
   claim total_error(chance, done + 1, count).top
     == total_error(chance, done, count).top
       + error_by(chance, Ratio { top: done, bottom: count }).top
 }
 
 proof fn errors_cancel(chance: Ratio, count: Int) {
-  require is_chance(chance), count > 0
+  require chance.is_in_unit(), count > 0
   claim total_error(chance, 0, count).top == 0
-  claim is_chance(total_error(chance, count, count))
+  claim total_error(chance, count, count).is_in_unit()
 }
 
 // Whether each number's result is off by its error at the chance `own`, less that at `carried`. In
@@ -69,7 +65,7 @@ proof fn errors_add_up(
   carried: Ratio,
   gap: Ratio,
 ) {
-  require is_chance(own), is_chance(carried), results.size <= count
+  require own.is_in_unit(), carried.is_in_unit(), results.size <= count
   require are_off_by(results, count, value, own, carried, gap)
   claim is_off_by(
     exact_sum(results),
@@ -144,7 +140,7 @@ pub proof fn results_average_out(
   carried: Ratio,
   gap: Ratio,
 ) {
-  require is_chance(own), is_chance(carried), whole(0).is_below(gap)
+  require own.is_in_unit(), carried.is_in_unit(), whole(0).is_below(gap)
   require are_off_by(results, results.size, value, own, carried, gap)
   claim exact_sum(results).is_near(whole(results.size).times(value), gap)
 
@@ -167,7 +163,7 @@ pub proof fn results_average_out(
 }
 
 pub proof fn choice_is_off_by(neighbors: Neighbors, value: Ratio, number: Ratio) {
-  require neighbors.surround(value), is_chance(number)
+  require neighbors.surround(value), number.is_in_unit()
   claim is_off_by(
     neighbors.chosen_by(number).exact(),
     value,
@@ -197,7 +193,7 @@ proof fn sides_are_off_by(below: Ratio, above: Ratio, chance: Ratio, value: Rati
 // In a list, each running total is rounded as one value would be, to the totals that the grid's
 // values can make. This is its chance of going up.
 pub spec fn total_chance(values: [Fraction], grid: EvenGrid) -> Ratio {
-  claim is_chance(result)
+  claim result.is_in_unit()
 
   start = whole(values.size).times(grid.origin.exact())
   fractional_part(in_steps(exact_sum(values).minus(start), grid.step.exact()))
@@ -221,7 +217,7 @@ pub proof fn result_is_off_by(
   number: Ratio,
   at: Int,
 ) {
-  require are_chosen_by(results, values, grid, number), is_chance(number), 0 <= at < values.size
+  require are_chosen_by(results, values, grid, number), number.is_in_unit(), 0 <= at < values.size
   claim is_off_by(
     results[at].exact(),
     values[at].exact(),
@@ -268,7 +264,7 @@ proof fn errors_subtract(
 proof fn total_is_off_by(results: [Fraction], values: [Fraction], grid: EvenGrid, number: Ratio) {
   spec step = grid.step.exact()
 
-  require results.size == values.size, is_chance(number)
+  require results.size == values.size, number.is_in_unit()
   require every rounded in results { grid.has(rounded.exact()) }
   require is_drift_for(exact_sum(results).minus(exact_sum(values)), step, number)
 
@@ -290,7 +286,7 @@ proof fn total_is_off_by(results: [Fraction], values: [Fraction], grid: EvenGrid
 }
 
 proof fn only_one_step_fits(total: Ratio, truth: Ratio, start: Ratio, step: Ratio, number: Ratio) {
-  require whole(0).is_below(step), is_chance(number), is_on_step(total, start, step)
+  require whole(0).is_below(step), number.is_in_unit(), is_on_step(total, start, step)
   require is_drift_for(total.minus(truth), step, number)
   claim is_off_by(
     total,
@@ -315,7 +311,7 @@ proof fn only_one_step_fits(total: Ratio, truth: Ratio, start: Ratio, step: Rati
 proof fn only_one_whole_fits(n: Int, position: Ratio, number: Ratio) {
   spec error = whole(n).minus(position)
 
-  require is_chance(number)
+  require number.is_in_unit()
   require whole(0).minus(number).is_at_most(error), error.is_below(whole(1).minus(number))
 
   claim error == error_by(fractional_part(position), number)

@@ -8,7 +8,7 @@ proof fn digit_is_compared(place: Int, at: Int, count: Int, digit: Int, limit: R
   require 0 <= at < count, place >= 0, rest == shifted(limit, 256, digit)
   claim every number: Ratio {
     is_below = own_digits_from(place, number, at, count).is_below(limit)
-    if is_in_unit(number) and digit == byte_at(number, source_place(place, at, count)) {
+    if number.is_in_unit() and digit == byte_at(number, source_place(place, at, count)) {
       is_below == own_digits_from(place + 1, number, at, count).is_below(rest)
         and (if rest.top <= 0 { not is_below })
         and if rest.top >= rest.bottom { is_below }
@@ -23,7 +23,7 @@ proof fn digit_is_compared(place: Int, at: Int, count: Int, digit: Int, limit: R
 proof fn later_digits_decide(number: Ratio, digit: Int, later: Ratio, limit: Ratio) {
   spec rest = shifted(limit, 256, digit)
 
-  require is_in_unit(later)
+  require later.is_in_unit()
   require later == shifted(number, 256, digit)
     or number == Ratio { top: digit * later.bottom + later.top, bottom: 256 * later.bottom }
 
@@ -37,7 +37,7 @@ pub proof fn own_byte_comes_first(at: Int, count: Int, limit: Ratio) {
   require 0 <= at < count
   claim every number: Ratio {
     (byte, is_below) = (byte_at(number, at), own_number(number, at, count).is_below(limit))
-    if is_in_unit(number) {
+    if number.is_in_unit() {
       (if whole(byte + 1).is_at_most(whole(256).times(limit)) { is_below })
         and if whole(256).times(limit).is_at_most(whole(byte)) { not is_below }
     }

@@ -11,7 +11,7 @@ proof fn paying_keeps_bounds(
   after: Ratio,
 ) {
   require threshold.is_between(before, before.plus(whole(1)))
-  require whole(0).is_at_most(share), share.is_below(whole(1)), due.equals(before.plus(share))
+  require share.is_in_unit(), due.equals(before.plus(share))
   require if is_up { threshold.high().is_at_most(due) } else { due.is_at_most(threshold.low()) }
   require if is_up { after.equals(due.minus(whole(1))) } else { after == due }
   claim threshold.is_between(after, after.plus(whole(1)))
@@ -30,7 +30,7 @@ proof fn paying_keeps_bounds(
 }
 
 proof fn share_is_under_a_step(before: Ratio, share: Ratio, due: Ratio) {
-  require whole(0).is_at_most(share), share.is_below(whole(1)), due.equals(before.plus(share))
+  require share.is_in_unit(), due.equals(before.plus(share))
   claim before.is_at_most(due) and due.minus(whole(1)).is_at_most(before)
   claim if before.is_below(due) { share.top != 0 }
 
