@@ -61,14 +61,13 @@ pub fn Grid.round<B: BitSource>(self, value: Fraction, edit bits: B) -> Fraction
   neighbors.choose(edit bits)
 }
 
-fn Grid.all_neighbors(self, values: [Fraction]) -> List<Neighbors> fails OutOfRange {
+// Returns the neighbors of each value in a batch, or in a table's row.
+internal fn Grid.all_neighbors(self, values: [Fraction]) -> List<Neighbors> fails OutOfRange {
   claim succeeds == every value in values { @covers(value.exact()) }
   claim if fails OutOfRange(problem) { @refuses_first(values, problem) }
   claim if succeeds {
     result.size == values.size and every at, value in values {
-      result[at] == @neighbors(value)
-        and @may_become(value, result[at].below)
-        and @may_become(value, result[at].above)
+      result[at] == @neighbors(value) and @may_choose_between(value, result[at])
     }
   }
 
@@ -77,8 +76,7 @@ fn Grid.all_neighbors(self, values: [Fraction]) -> List<Neighbors> fails OutOfRa
     invariant found.size == at and every i in 0..at {
       @covers(values[i].exact())
         and found[i] == @neighbors(values[i])
-        and @may_become(values[i], found[i].below)
-        and @may_become(values[i], found[i].above)
+        and @may_choose_between(values[i], found[i])
     }
 
     neighbors = @neighbors(value)
@@ -105,6 +103,13 @@ pub spec fn Grid.rounds_to(self, value: Ratio, rounded: Ratio) -> Bool {
 pub spec fn Grid.may_become(self, value: Fraction, rounded: Fraction) -> Bool {
   @rounds_to(value.exact(), rounded.exact())
     and if @has(value.exact()) { rounded.exact().equals(value.exact()) }
+}
+
+// Whether the value may become either neighbor, and their odds average out to it.
+internal spec fn Grid.may_choose_between(self, value: Fraction, neighbors: Neighbors) -> Bool {
+  neighbors.surround(value.exact())
+    and @may_become(value, neighbors.below)
+    and @may_become(value, neighbors.above)
 }
 
 // Whether a refusal names this value, and it's past every grid value on the side that's named. This

@@ -53,7 +53,7 @@ pub fn Sweep.new(values: [List<Fraction>], grid: EvenGrid) -> Sweep fails OutOfR
     }
   }
 
-  cells = values.map(row => row_of_cells(row, grid))
+  cells = values.map(row => cells_of(grid.all_neighbors(row)))
   coins = Coins(common_denominator(cells))
   var forest = Forest()
   (height, width) = (values.size, values.first()?.size else 0)
@@ -62,22 +62,14 @@ pub fn Sweep.new(values: [List<Fraction>], grid: EvenGrid) -> Sweep fails OutOfR
   Sweep { cells, coins, forest, rows, columns }
 }
 
-fn row_of_cells(values: [Fraction], grid: EvenGrid) -> List<Cell> fails OutOfRange {
-  claim succeeds == every value in values { grid.covers(value.exact()) }
-  claim if fails OutOfRange(problem) { is_first_in_row(problem, grid, values) }
-  claim if succeeds {
-    result.size == values.size and every at, value in values {
-      are_choices_for(result[at].neighbors, value.exact(), grid) and result[at].coin is none
-    }
-  }
+fn cells_of(take choices: List<Neighbors>) -> List<Cell> {
+  claim result.size == (old choices).size
+  claim every at, cell in result { cell.neighbors == (old choices)[at] and cell.coin is none }
 
+  // `map` would copy the neighbors, which can be long.
   var cells = List<Cell>()
-  for value in values {
-    neighbors = grid.neighbors(value)
-    proof grid.neighbors_are_roundings(value.exact(), neighbors)
-    cells.push(Cell { neighbors })
-  }
-
+  cells.reserve(choices.size)
+  for neighbors in take choices { cells.push(Cell { neighbors }) }
   cells
 }
 
@@ -202,15 +194,7 @@ pub spec fn covers_all(grid: EvenGrid, rows: [[Fraction]]) -> Bool {
 // Whether a refusal is for the first value that's out of range, reading row by row.
 pub spec fn is_first_refusal(problem: OutOfRange, grid: EvenGrid, rows: [[Fraction]]) -> Bool {
   any at, row in rows {
-    covers_all(grid, rows[..at]) and is_first_in_row(problem, grid, row)
-  }
-}
-
-spec fn is_first_in_row(problem: OutOfRange, grid: EvenGrid, row: [Fraction]) -> Bool {
-  any at, value in row {
-    (every earlier in row[..at] { grid.covers(earlier.exact()) })
-      and not grid.covers(value.exact())
-      and grid.rightly_refuses(value, problem)
+    covers_all(grid, rows[..at]) and grid.refuses_first(row, problem)
   }
 }
 
@@ -218,16 +202,8 @@ spec fn is_first_in_row(problem: OutOfRange, grid: EvenGrid, row: [Fraction]) ->
 pub spec fn Sweep.is_for(self, values: [[Fraction]], grid: EvenGrid) -> Bool {
   @cells.size == values.size and every i, row in values {
     @cells[i].size == row.size
-      and every j, value in row { are_choices_for(@cells[i][j].neighbors, value.exact(), grid) }
+      and every j, value in row { grid.may_choose_between(value, @cells[i][j].neighbors) }
   }
-}
-
-spec fn are_choices_for(neighbors: Neighbors, value: Ratio, grid: EvenGrid) -> Bool {
-  (below, above) = (neighbors.below.exact(), neighbors.above.exact())
-  neighbors.surround(value)
-    and grid.rounds_to(value, below)
-    and grid.rounds_to(value, above)
-    and if grid.has(value) { below.equals(value) and above.equals(value) }
 }
 
 pub spec fn Sweep.has_cell(self, row: Int, column: Int) -> Bool {

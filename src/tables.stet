@@ -162,10 +162,7 @@ fn running_total_stays_near(values: [Fraction], truth: [Fraction], step: Fractio
 // the grid.
 pub spec fn Table.has_cells_rounded_from(self, original: Table, grid: EvenGrid) -> Bool {
   @rows.size == original.rows.size and every i, row in original.rows {
-    @rows[i].size == row.size and every j, value in row {
-      grid.rounds_to(value.exact(), @rows[i][j].exact())
-        and if grid.has(value.exact()) { @rows[i][j].exact().equals(value.exact()) }
-    }
+    @rows[i].size == row.size and every j, value in row { grid.may_become(value, @rows[i][j]) }
   }
 }
 
