@@ -11,11 +11,11 @@ import ./threshold { Threshold }
 // Every chance is a whole number out of `scale`, so that changing one never takes a gcd.
 pub type Coins { pub readonly scale: Integer, coins: List<Coin> }
   claim @scale.value() > 0
-  claim ties_lead_back(@coins)
+  claim couplings_lead_back(@coins)
 
-// A spinning coin has its chance of heads. A tied one lands heads just when an earlier coin shows
-// that side.
-type Coin = spinning(Integer) | landed(Bool) | tied(Side)
+// A spinning coin has its chance of heads. A coupled one lands heads just when an earlier coin
+// shows that side.
+type Coin = spinning(Integer) | landed(Bool) | coupled(Side)
 
 // One side of one coin. Coins are numbered from 0, in the order that they're added.
 pub data Side { coin: Size, is_heads: Bool }
@@ -40,7 +40,7 @@ pub fn Coins.add(edit self, take chance: Integer) -> Side {
 }
 
 fn coin_with(take chance: Integer, scale: Integer) -> Coin {
-  claim result is not :tied(_) and own_chance(result, scale.value()) == (old chance).value()
+  claim result is not :coupled(_) and own_chance(result, scale.value()) == (old chance).value()
 
   if chance.is_zero() { return :landed(false) }
   if chance.compare(scale) == 0 { :landed(true) } else { :spinning(chance) }
@@ -50,21 +50,21 @@ pub fn Coins.has_landed(self, side: Side) -> Bool { @coins[side.coin] is :landed
 
 // Makes two sides that have the same chance come up together or not at all. Returns the one that
 // stands for both from now on.
-pub fn Coins.tie(edit self, first: Side, second: Side) -> Side {
+pub fn Coins.couple(edit self, first: Side, second: Side) -> Side {
   claim @keeps_odds_of(old self)
 
   if first.coin == second.coin or @chance_of(first).compare(@chance_of(second)) != 0 {
-    panic("a tie is between two coins, and changes the odds of neither")
+    panic("a coupling is between two coins, and changes the odds of neither")
   }
 
   (leader, follower) = if first.coin < second.coin { (first, second) } else { (second, first) }
-  @coins[follower.coin] = :tied(if follower.is_heads { leader } else { leader.opposite() })
+  @coins[follower.coin] = :coupled(if follower.is_heads { leader } else { leader.opposite() })
   proof odds_are_kept(old self, self)
   leader
 }
 
 fn Coins.chance_of(self, side: Side) -> Integer {
-  :spinning(heads) = @coins[side.coin] else panic("a coin that's landed or tied is left alone")
+  :spinning(heads) = @coins[side.coin] else panic("a coin that's landed or coupled is left alone")
   if side.is_heads { heads } else { @scale.sub(heads) }
 }
 
@@ -111,7 +111,7 @@ pub fn Coins.settle(edit self, gamble: Gamble, is_won: Bool) {
   prove every coin in 0..@count() {
     @chance(coin) == (old self).chance(coin) + (old self).stake(gamble, coin) * gamble.gain(is_won)
   } by {
-    ties_pass_on_gains(old self, self, gamble, gain.value(), coin)
+    couplings_pass_on_gains(old self, self, gamble, gain.value(), coin)
   }
 }
 
@@ -126,7 +126,7 @@ pub fn Coins.results(self) -> List<Bool> {
   for coin in @coins {
     results.push(match coin {
       :landed(is_heads) => is_heads
-      :tied(leader) => results[leader.coin] == leader.is_heads
+      :coupled(leader) => results[leader.coin] == leader.is_heads
       :spinning(_) => panic("results are only read once every coin has landed")
     })
   }
@@ -143,7 +143,7 @@ pub spec fn Coins.chance(self, coin: Int) -> Int {
   decreases coin
 
   if not 0 <= coin < @coins.size { return 0 }
-  :tied(leader) = @coins[coin] else return own_chance(@coins[coin], @scale.value())
+  :coupled(leader) = @coins[coin] else return own_chance(@coins[coin], @scale.value())
   if leader.is_heads { @chance(leader.coin) } else { @scale.value() - @chance(leader.coin) }
 }
 
@@ -151,13 +151,13 @@ spec fn own_chance(coin: Coin, scale: Int) -> Int {
   match coin {
     :spinning(heads) => heads.value()
     :landed(is_heads) => if is_heads { scale } else { 0 }
-    :tied(_) => 0
+    :coupled(_) => 0
   }
 }
 
-spec fn ties_lead_back(coins: [Coin]) -> Bool {
+spec fn couplings_lead_back(coins: [Coin]) -> Bool {
   every at, coin in coins {
-    if coin is :tied(leader) { leader.coin < at }
+    if coin is :coupled(leader) { leader.coin < at }
   }
 }
 
@@ -179,7 +179,7 @@ pub spec fn Coins.stake(self, gamble: Gamble, coin: Int) -> Int {
   decreases coin
 
   if not 0 <= coin < @coins.size { return 0 }
-  :tied(leader) = @coins[coin] else return own_stake(gamble.sides, coin)
+  :coupled(leader) = @coins[coin] else return own_stake(gamble.sides, coin)
   if leader.is_heads { @stake(gamble, leader.coin) } else { -@stake(gamble, leader.coin) }
 }
 

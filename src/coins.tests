@@ -35,11 +35,11 @@ test "of all 256 bytes, just enough win a gamble to make it fair" {
   expect gain == 0
 }
 
-test "tied sides come up together, through any number of ties" (is_won: Bool) {
+test "coupled sides come up together, through any number of couplings" (is_won: Bool) {
   var coins = coins_of([3, 7, 3, 7], 10)
-  pair = coins.tie(tails(3), heads(2))
-  three = coins.tie(tails(1), pair)
-  four = coins.tie(three, heads(0))
+  pair = coins.couple(tails(3), heads(2))
+  three = coins.couple(tails(1), pair)
+  four = coins.couple(three, heads(0))
   coins.settle(coins.gamble_on([four]), is_won)
   expect coins.results() == [is_won, not is_won, is_won, not is_won]
 }

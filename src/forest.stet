@@ -68,8 +68,8 @@ fn Forest.make_root(edit self, root: Size, edit coins: Coins) {
 
 // Removes the links from a node to its root, and returns them in that order.
 //
-// A balanced node with just two links passes on all that it gets, so they're tied into one. A path
-// then only has forks, of which there are fewer than the tree has leaves.
+// A balanced node with just two links passes on all that it gets, so they're coupled into one. A
+// path then only has forks, of which there are fewer than the tree has leaves.
 fn Forest.take_path(edit self, start: Size, edit coins: Coins) -> List<Link> {
   claim coins.keeps_odds_of(old coins)
 
@@ -77,7 +77,7 @@ fn Forest.take_path(edit self, start: Size, edit coins: Coins) -> List<Link> {
   while @detach(node) is some(first) {
     var link = first
     while @nodes[link.parent].degree == 1 and @detach(link.parent) is some(next) {
-      link = Link { parent: next.parent, side: coins.tie(link.side, next.side) }
+      link = Link { parent: next.parent, side: coins.couple(link.side, next.side) }
     }
 
     path.push(link)
