@@ -1,10 +1,10 @@
 // Rounds a table's cells by a series of gambles, so that its totals stay close across and down.
 //
 // Think of each cell's part of a step as flowing from its row to its column. It arrives along its
-// row and leaves along its column, so the links along each line carry its running totals. One more
-// row and column make every line's total whole, and their own running totals stand for those of
-// whole columns and whole rows. Every cell and total that matters is then a link, and rounding the
-// links with each node kept balanced moves none of them by a whole step.
+// row and leaves along its column, so the links along each line carry its running totals. A row and
+// a column of padding make every line's total whole, and their own running totals stand for those
+// of whole columns and whole rows. Every cell and total that matters is then a link, and rounding
+// the links with each node kept balanced moves none of them by a whole step.
 //
 // Cells are added one at a time, and a Forest breaks each cycle as it forms. A balanced node can't
 // have just one link, so once every line has ended there are no leaves, and every coin has landed.
@@ -25,10 +25,13 @@ pub type Sweep {
   cells: List<List<Cell>>,
   coins: Coins,
   forest: Forest,
-  rows: List<Line>,
-  columns: List<Line>,
+  padded_rows: List<Line>,
+  padded_columns: List<Line>,
   added: Size = 0,
 }
+  // The last row and the last column are the padding, which has no place in `cells`.
+  claim @padded_rows.size == @cells.size + 1
+  claim @padded_columns.size == (@cells.first()?.size else 0) + 1
   claim every row in @cells {
     every cell in row {
       if cell.coin is some(coin) { coin < @coins.count() }
@@ -57,9 +60,9 @@ pub fn Sweep.new(values: [List<Fraction>], grid: EvenGrid) -> Sweep fails OutOfR
   coins = Coins(common_denominator(cells))
   var forest = Forest()
   (height, width) = (values.size, values.first()?.size else 0)
-  rows = List.filled_by(height + 1, _ => Line { end: forest.add_node() })
-  columns = List.filled_by(width + 1, _ => Line { end: forest.add_node() })
-  Sweep { cells, coins, forest, rows, columns }
+  padded_rows = List.filled_by(height + 1, _ => Line { end: forest.add_node() })
+  padded_columns = List.filled_by(width + 1, _ => Line { end: forest.add_node() })
+  Sweep { cells, coins, forest, padded_rows, padded_columns }
 }
 
 fn cells_of(take choices: List<Neighbors>) -> List<Cell> {
@@ -73,11 +76,11 @@ fn cells_of(take choices: List<Neighbors>) -> List<Cell> {
   cells
 }
 
-// Adds cells until one closes a cycle. Returns none once they've all been added.
+// Adds cells and padding until one closes a cycle. Returns none once they've all been added.
 pub fn Sweep.next_gamble(edit self) -> Gamble? {
   claim @keeps_odds_of(old self)
 
-  (height, width) = (@rows.size, @columns.size)
+  (height, width) = (@padded_rows.size, @padded_columns.size)
   while @added < height * width {
     invariant @keeps_odds_of(old self)
 
@@ -89,7 +92,9 @@ pub fn Sweep.next_gamble(edit self) -> Gamble? {
     }
 
     @added += 1
-    if @add_cell(row, column) is some(cycle) { return @coins.gamble_on(cycle) }
+    is_padding = row == height - 1 or column == width - 1
+    cycle = if is_padding { @add_padding(row, column) } else { @add_cell(row, column) }
+    if cycle is some(sides) { return @coins.gamble_on(sides) }
   }
 
   none
@@ -118,32 +123,44 @@ pub fn Sweep.results(self) -> List<List<Fraction>> {
   }))
 }
 
-// Adds the next cell of a row and of a column, and returns any cycle that it closes.
+// Gives one of the table's cells its coin, and returns any cycle that it closes.
 fn Sweep.add_cell(edit self, row: Size, column: Size) -> List<Side>? {
   claim @keeps_odds_of(old self)
 
-  is_extra = row == @rows.size - 1 or column == @columns.size - 1
-  amount = if is_extra {
-    line = if column == @columns.size - 1 { @rows[row] } else { @columns[column] }
-    part_of_step(line.total.neg(), @coins.scale)
-  } else {
-    scaled(@cells[row][column].neighbors.chance_up, @coins.scale)
-  }
-
+  if @cells[row][column].coin is not none { panic("a cell is only added once") }
+  amount = scaled(@cells[row][column].neighbors.chance_up, @coins.scale)
   side = @coins.add(amount)
-  if not is_extra {
-    if @cells[row][column].coin is not none { panic("a cell is only added once") }
-    @cells[row][column].coin = side.coin
-  }
+  @cells[row][column].coin = side.coin
+  @link(row, column, amount, side)
+}
+
+// Ends a row or a column with the amount that makes its total whole, and returns any cycle that
+// this closes.
+fn Sweep.add_padding(edit self, row: Size, column: Size) -> List<Side>? {
+  claim @keeps_odds_of(old self)
+
+  ends_row = column == @padded_columns.size - 1
+  line = if ends_row { @padded_rows[row] } else { @padded_columns[column] }
+  amount = part_of_step(line.total.neg(), @coins.scale)
+  side = @coins.add(amount)
+  @link(row, column, amount, side)
+}
+
+// Sends an amount from a row to a column, along a link that has this side of a coin. Returns any
+// cycle that the link closes.
+fn Sweep.link(edit self, row: Size, column: Size, amount: Integer, side: Side) -> List<Side>? {
+  claim @keeps_odds_of(old self)
 
   if @coins.has_landed(side) { return none }
 
   // New running totals balance the two nodes. A column's flows the other way from a row's.
-  cycle = @forest.connect(@rows[row].end, @columns[column].end, side, edit @coins)
-  inflow = @rows[row].add(amount, edit @coins)
-  outflow = @columns[column].add(amount, edit @coins)
-  @rows[row].end = @forest.add_leaf(@rows[row].end, inflow, @coins)
-  @columns[column].end = @forest.add_leaf(@columns[column].end, outflow.opposite(), @coins)
+  edit across = @padded_rows[row]
+  edit down = @padded_columns[column]
+  cycle = @forest.connect(across.end, down.end, side, edit @coins)
+  inflow = across.add(amount, edit @coins)
+  outflow = down.add(amount, edit @coins)
+  across.end = @forest.add_leaf(across.end, inflow, @coins)
+  down.end = @forest.add_leaf(down.end, outflow.opposite(), @coins)
   cycle
 }
 
