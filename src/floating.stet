@@ -23,6 +23,8 @@ pub type FloatGrid {
   pub readonly max_exponent: i32,
 } where radix >= 2 and digits >= 1 and min_exponent <= max_exponent
   // Rounding writes out a step in full, so the one nearest to 1 has to be short enough for that.
+  // Its exponent is `exponent - digits + 1`, where `float_limit` keeps the exponent within a
+  // million of 0, and the digits to a million. Those two millions together make the bound.
   claim -2_000_000 <= max(Int(@min_exponent), min(Int(@max_exponent), 0)) - @digits + 1 <= 2_000_000
 
 // `digits` includes the one before the point, which binary formats don't store. It can be 1,000,000
