@@ -9,36 +9,62 @@ import big { Nat }
 // A plain gcd is quick if either number has no more bits than this.
 const short_bits = 16_384
 
-// A sum that cancels a prime this many times has probably lost most of its digits, and then a plain
-// gcd is quick too.
-const many_times = 64
+// How many of a quotient's first bits are read to see whether it's nearly a short fraction.
+const lead_bits = 1_024
 
-// A longer base than this isn't worth trying.
-const base_bits = 256
+// A remainder that's this many bits shorter than the last is too small to be chance.
+const drop_bits = 64
 
 // The product of the primes below 100, which covers decimals and years of 360, 365 or 366 days.
 const small_primes = product_of_primes_below(100)
 
+// A denominator whose small primes multiply to more bits than this, as a factorial's do, is mostly
+// made of larger ones.
+const max_small_base_bits = 64
+
+// A longer `likely_base` than this isn't worth trying.
+const max_likely_base_bits = 256
+
+// A sum that cancels a prime this many times has probably lost most of its digits, and then a plain
+// gcd is quick too.
+const many_times = 64
+
+// A guess at a number's power of a base leaves this many bits for its other factors.
+const other_factor_bits = 256
+
 // Returns the greatest common divisor. It's quickest if the denominator is nearly a power of
 // `likely_base`, but the answer is the same for any positive base.
 pub fn gcd(number: Nat, denominator: Nat, likely_base: Nat) -> Nat {
-  if is_short(number) or is_short(denominator) or is_nearly_short(number, denominator) {
-    return number.gcd(denominator)
+  if is_plain_gcd_slow(number, denominator)
+      and few_small_primes_of(denominator) is some(small_base)
+      and split_gcd(number, denominator, small_base, likely_base) is some(common) {
+    return common
   }
 
-  // `base` has every prime that's taken out of the denominator, and `rest` ends up with none.
-  var base = denominator.gcd(small_primes), rest = odd_part(denominator)
+  number.gcd(denominator)
+}
 
-  // A denominator with this many small primes, such as a factorial, is mostly made of larger ones.
-  if base.bit_length() > 64 { return number.gcd(denominator) }
+fn is_plain_gcd_slow(number: Nat, denominator: Nat) -> Bool {
+  not (is_short(number) or is_short(denominator) or is_nearly_short(number, denominator))
+}
 
-  if likely_base.bit_length() <= base_bits {
-    factor = rest.gcd(likely_base)
-    (base, rest) = (base.mul(factor), without_high_power(rest, factor))
-  }
+// Returns the product of a denominator's primes below 100, or none if it has too many.
+fn few_small_primes_of(denominator: Nat) -> Nat? {
+  product = denominator.gcd(small_primes)
+  if product.bit_length() <= max_small_base_bits { product } else { none }
+}
 
-  of_base = gcd_among(base, number, denominator) else return number.gcd(denominator)
-  of_base.mul(number.gcd(without_primes_of(base, rest)))
+// Finds the gcd in two parts: among the primes that the denominator shares with the two bases, and
+// then with what's left of it. Returns none if one of those primes cancels many times.
+fn split_gcd(number: Nat, denominator: Nat, small_base: Nat, likely_base: Nat) -> Nat? {
+  odd = odd_part(denominator)
+  is_worth_trying = likely_base.bit_length() <= max_likely_base_bits
+  repeated = if is_worth_trying { odd.gcd(likely_base) } else { Nat.from_u64(1) }
+  base = small_base.mul(repeated)
+
+  of_base = try gcd_among(base, number, denominator)
+  rest = without_primes_of(base, without_high_power(odd, repeated))
+  of_base.mul(number.gcd(rest))
 }
 
 // Whether a quotient is a short fraction but for its last digits, as x + (1 - x) and 0.111…1 are.
@@ -53,7 +79,6 @@ fn is_nearly_short(number: Nat, denominator: Nat) -> Bool {
 // Returns the denominator of a short fraction that has a quotient's first digits, if there is one.
 // It takes Euclid's steps on just those digits, and looks for a sudden drop in the remainders.
 fn short_denominator(number: Nat, denominator: Nat) -> Nat? {
-  (lead_bits, drop_bits) = (1_024, 64)
   skipped = Size(denominator.bit_length() - lead_bits)
   var dividend = number.shr(skipped), divisor = denominator.shr(skipped)
   var earlier = Nat.from_u64(1), latest = Nat.zero()
@@ -82,8 +107,8 @@ fn gcd_among(base: Nat, first: Nat, second: Nat) -> Nat? {
 
 // Divides a number by a power of `base` that's nearly as long, if that goes exactly. This guess is
 // several times quicker than the search in `without_factor`.
-fn without_high_power(number: Nat, base: Nat) -> Nat {
-  power_bits = number.bit_length() - base_bits
+fn without_high_power(take number: Nat, base: Nat) -> Nat {
+  power_bits = number.bit_length() - other_factor_bits
   if is_one(base) or power_bits <= 0 { return number }
 
   size = base.to_integer().to_float() else panic("a base is short enough for a float")

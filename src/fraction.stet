@@ -116,7 +116,11 @@ pub fn Fraction.add(self, other: Fraction) -> Fraction {
   bottoms = cancel(@denominator, other.denominator)
   top = @numerator.mul(bottoms.second).add(other.numerator.mul(bottoms.first))
 
-  // With compound interest, two denominators differ by the factor that they're powers of.
+  // Only this gcd needs a shortcut. The others are usually quick, since one number is short or
+  // nearly divides the other. But when two long values are added, `top` and their common
+  // denominator are both long, and have little in common. If the denominators are powers of one
+  // factor, as in compound interest, then what they don't share is a low power of it, and so makes
+  // a good hint.
   unshared = bottoms.first.mul(bottoms.second)
   common = divisors.gcd(top.magnitude, bottoms.common.magnitude, likely_base: unshared.magnitude)
   rest = cancel_by(top, bottoms.common, common)
