@@ -12,7 +12,9 @@ import ./even { EvenGrid }
 import ./fraction { Fraction }
 import ./grid { Grid, OutOfRange }
 import ./ratio { Ratio, whole }
-import ./sequence { Sequence, are_chosen_by, choice_is_added, run_is_within_a_step, runs_join }
+import ./sequence {
+  Sequence, are_chosen_by, choice_is_added, every_run_is_near, run_is_within_a_step, runs_join,
+}
 
 // A value, or a group of values and smaller groups.
 pub type Nested = value(Fraction) | group(List<Nested>)
@@ -90,7 +92,11 @@ pub fn Nested.round<B: BitSource>(self, grid: EvenGrid, edit bits: B) -> Nested
   }
 
   top = match self {
-    :value(value) => return :value(round_alone(value, grid, edit bits))
+    :value(value) => {
+      results = Sequence.round_all(grid, [value], edit bits)
+      proof lone_value_is_near(results, value, grid.step.exact())
+      return :value(results[0])
+    }
     :group(members) => members[..]
   }
 
@@ -112,35 +118,6 @@ pub fn Nested.round<B: BitSource>(self, grid: EvenGrid, edit bits: B) -> Nested
       walk.round_value(edit bits)
     }
   }
-}
-
-// Rounds a tree that's just one value.
-fn round_alone<B: BitSource>(value: Fraction, grid: EvenGrid, edit bits: B) -> Fraction
-    fails OutOfRange | B.Failure {
-  claim if fails OutOfRange(problem) {
-    not grid.covers(value.exact()) and grid.rightly_refuses(value, problem)
-  }
-
-  claim if succeeds {
-    grid.covers(value.exact()) and grid.rounds_to(value.exact(), result.exact())
-  }
-
-  claim if succeeds { result.exact().is_near(value.exact(), grid.step.exact()) }
-  claim if succeeds {
-    every number: Ratio {
-      if is_spelled_by(number, old bits) { are_chosen_by([result], [value], grid, number) }
-    }
-  }
-
-  var sequence = Sequence(grid)
-  spec start = sequence
-  rounded = sequence.round(value, edit bits)
-  proof {
-    choice_is_added(start, sequence, [], [], rounded, value)
-    run_is_within_a_step(start, sequence, value.exact(), rounded.exact())
-  }
-
-  rounded
 }
 
 // A tree's rounding that's under way. `outer` has the groups around `group`, from the top down.

@@ -151,3 +151,11 @@ proof fn PartlyRounded.refusal_is_the_trees(
     parent.refusal_is_the_trees(outer[..outer.size - 1], tree, grid)
   }
 }
+
+// A list of one value has just the one run.
+proof fn lone_value_is_near(results: [Fraction], value: Fraction, step: Ratio) {
+  require every_run_is_near(results, [value], step)
+  claim results.size == 1 and results[0].exact().is_near(value.exact(), step)
+
+  prove fraction.exact_sum(results[0..1]).is_near(fraction.exact_sum([value][0..1]), step)
+}
