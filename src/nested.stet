@@ -3,7 +3,8 @@
 // Read from left to right, each group is a run of consecutive values. A Sequence keeps every run
 // within a step, so one pass takes care of all the levels at once.
 //
-// A tree can be deeper than the call stack, so each walk keeps its own list of unfinished groups.
+// A tree can be deeper than the call stack, so `total` and `round` each walk it with a loop. In
+// both, `group` is the one that's being read, and `outer` has the unfinished groups around it.
 
 part proofs/nested
 
@@ -13,7 +14,8 @@ import ./fraction { Fraction }
 import ./grid { Grid, OutOfRange }
 import ./ratio { Ratio, whole }
 import ./sequence {
-  Sequence, are_chosen_by, choice_is_added, every_run_is_near, run_is_within_a_step, runs_join,
+  Sequence, are_chosen_by, choice_is_added, every_run_is_near, is_drift_for, run_is_within_a_step,
+  runs_join,
 }
 
 // A value, or a group of values and smaller groups.
@@ -100,103 +102,44 @@ pub fn Nested.round<B: BitSource>(self, grid: EvenGrid, edit bits: B) -> Nested
     :group(members) => members[..]
   }
 
-  var walk = Walk(top, grid)
+  var sequence = Sequence(grid)
+  var group = PartlyRounded { members: top, start: proof_only(sequence) }
+  var outer = List<PartlyRounded>()
   loop {
-    invariant walk.sequence.grid == grid and walk.top() == top and walk.is_right_so_far()
+    invariant Progress { sequence, group, outer }.is_right_for(top, grid)
     invariant every number: Ratio {
-      if is_spelled_by(number, old bits) { walk.is_chosen(bits, number) }
+      if is_spelled_by(number, old bits) {
+        sequence.has_threshold(bits, number)
+          and Progress { sequence, group, outer }.is_chosen_by(number)
+      }
     }
 
-    proof walk.group.refusal_is_the_trees(walk.outer, self, grid)
-    at = walk.group.results.size
-    if at == walk.group.members.size {
-      if walk.outer.is_empty() { return walk.finish() }
-      walk.leave_group()
-    } else if walk.group.members[at] is :group(_) {
-      walk.enter_group()
-    } else {
-      walk.round_value(edit bits)
+    spec before = Progress { sequence, group, outer }
+    proof group.refusal_is_the_trees(outer, self, grid)
+    match group.members.get(group.results.size) {
+      some(:value(value)) => {
+        rounded = sequence.round(value, edit bits)
+        spec added = rounded
+        group.results.push(:value(rounded))
+        proof before.rounds_value(Progress { sequence, group, outer }, value, added)
+      }
+      some(:group(members)) => {
+        outer.push(replace(edit group, PartlyRounded { members, start: proof_only(sequence) }))
+        proof before.enters_group(Progress { sequence, group, outer })
+      }
+      none => {
+        proof group.is_finished(sequence)
+        parent = outer.pop() else return :group(group.results)
+        finished = replace(edit group, parent)
+        group.results.push(:group(finished.results))
+        proof before.leaves_group(Progress { sequence, group, outer })
+      }
     }
   }
 }
-
-// A tree's rounding that's under way. `outer` has the groups around `group`, from the top down.
-type Walk { sequence: Sequence, group: PartlyRounded, outer: List<PartlyRounded> = [] }
 
 // A group, with the results of its first so many members. `start` is the sequence before them.
 type PartlyRounded { members: [Nested], results: List<Nested> = [], start: ProofOnly<Sequence?> }
-
-fn Walk.new(members: [Nested], take grid: EvenGrid) -> Walk {
-  claim result.sequence.grid == old grid and result.top() == members and result.is_right_so_far()
-  claim result.sequence.is_undrawn() and result.sequence.exact_drift().equals(whole(0))
-  claim result.rounded() == Rounded { results: [], values: [] }
-
-  sequence = Sequence(grid)
-  Walk { group: PartlyRounded { members, start: proof_only(sequence) }, sequence }
-}
-
-fn Walk.round_value<B: BitSource>(edit self, edit bits: B) fails OutOfRange | B.Failure {
-  from constants  // It keeps no borrow of `bits`, so a source may hold borrows of its own.
-  spec grid = (old @sequence).grid
-
-  proved require @is_right_so_far() and @group.next() is some(:value(_))
-  claim if fails OutOfRange(problem) {
-    (old @group).next() is some(member)
-      and not member.is_covered_by(grid)
-      and member.is_rightly_refused_by(grid, problem)
-  }
-
-  claim if succeeds { @follows(old self) }
-  claim if succeeds {
-    every number: Ratio {
-      if (old self).is_chosen(old bits, number) { @is_chosen(bits, number) }
-    }
-  }
-
-  spec before = self
-  spec earlier = @rounded()
-  :value(value) = @group.members[@group.results.size] else panic("a value is next")
-  rounded = @sequence.round(value, edit bits)
-  proof {
-    choice_is_added(before.sequence, @sequence, earlier.results, earlier.values, rounded, value)
-    run_is_within_a_step(before.sequence, @sequence, value.exact(), rounded.exact())
-  }
-
-  spec added = earlier.then([rounded], [value])
-  @group.results.push(:value(rounded))
-  proof @group.has_one_more(before.group, before.sequence, @sequence)
-  prove @rounded() == added
-}
-
-fn Walk.enter_group(edit self) {
-  proved require @is_right_so_far() and @group.next() is some(:group(_))
-  claim @follows(old self) and @sequence == old @sequence and @rounded() == (old self).rounded()
-
-  :group(members) = @group.members[@group.results.size] else panic("a group is next")
-  @outer.push(replace(edit @group, PartlyRounded { members, start: proof_only(@sequence) }))
-}
-
-fn Walk.leave_group(edit self) {
-  proved require @is_right_so_far() and @group.next() is none and @outer.size > 0
-  claim @follows(old self) and @sequence == old @sequence and @rounded() == (old self).rounded()
-
-  spec (parent, start) = (@outer[@outer.size - 1], @group.start)
-  proof @group.is_finished(@sequence)
-  finished = replace(edit @group, @outer.remove(@outer.size - 1))
-  @group.results.push(:group(finished.results))
-  proof if start is some(before) { @group.has_one_more(parent, before, @sequence) }
-}
-
-fn Walk.finish(take self) -> Nested {
-  spec walk = old self
-
-  proved require walk.is_right_so_far() and walk.group.next() is none and walk.outer.size == 0
-  claim result is :group(results) and are_roundings_of(results, walk.top(), walk.sequence.grid)
-  claim walk.rounded() == Rounded { results: result.leaves(), values: leaves_of(walk.top()) }
-
-  proof @group.is_finished(@sequence)
-  :group(@group.results)
-}
 
 // The claims above are written in terms of these definitions, which are never compiled.
 

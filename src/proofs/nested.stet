@@ -16,19 +16,22 @@ spec fn has_group_at(members: [Nested], at: Int, inner: [Nested]) -> Bool {
   0 <= at < members.size and members[at] is :group(found) and found == inner
 }
 
+// The variables of the loop in `Nested.round`.
+spec data Progress { sequence: Sequence, group: PartlyRounded, outer: List<PartlyRounded> }
+
 // The members of the outermost group.
-spec fn Walk.top(self) -> [Nested] { @group.top(@outer) }
+spec fn Progress.top(self) -> [Nested] { @group.top(@outer) }
 
 spec fn PartlyRounded.top(self, outer: [PartlyRounded]) -> [Nested] {
   if outer.size == 0 { @members } else { outer[0].members }
 }
 
-spec fn Walk.is_right_so_far(self) -> Bool {
-  @group.has_led_to(@sequence) and @group.is_inside(@outer)
-}
-
-spec fn Walk.follows(self, earlier: Walk) -> Bool {
-  @sequence.grid == earlier.sequence.grid and @top() == earlier.top() and @is_right_so_far()
+// Whether this is a rounding of these members on this grid, and every result so far is right.
+spec fn Progress.is_right_for(self, top: [Nested], grid: EvenGrid) -> Bool {
+  @sequence.grid == grid
+    and @top() == top
+    and @group.has_led_to(@sequence)
+    and @group.is_inside(@outer)
 }
 
 // Whether each group is the next member of the one around it, and starts with the sequence as that
@@ -67,7 +70,7 @@ spec fn Rounded.then(self, results: [Fraction], values: [Fraction]) -> Rounded {
   Rounded { results: @results + results, values: @values + values }
 }
 
-spec fn Walk.rounded(self) -> Rounded { @group.after(rounded_in(@outer)) }
+spec fn Progress.rounded(self) -> Rounded { @group.after(rounded_in(@outer)) }
 
 spec fn PartlyRounded.after(self, earlier: Rounded) -> Rounded {
   earlier.then(leaves_of(@results), leaves_of(@done()))
@@ -78,10 +81,64 @@ spec fn rounded_in(groups: [PartlyRounded]) -> Rounded {
   last.after(rounded_in(groups[..groups.size - 1]))
 }
 
-// Whether the results so far were chosen by the number that's still the sequence's threshold.
-spec fn Walk.is_chosen<B: BitSource>(self, bits: B, number: Ratio) -> Bool {
-  @sequence.has_threshold(bits, number)
-    and @sequence.has_chosen(@rounded().results, @rounded().values, number)
+// Whether the results so far are the ones that this number chooses.
+spec fn Progress.is_chosen_by(self, number: Ratio) -> Bool {
+  @sequence.has_chosen(@rounded().results, @rounded().values, number)
+}
+
+// Whether the group is an earlier one with one more result.
+spec fn PartlyRounded.adds_to(self, earlier: PartlyRounded, added: Nested) -> Bool {
+  @members == earlier.members and @start == earlier.start and @results == earlier.results + [added]
+}
+
+// Each of the loop's three steps keeps the rounding right.
+
+proof fn Progress.rounds_value(self, after: Progress, value: Fraction, rounded: Fraction) {
+  spec grid = @sequence.grid
+
+  require @is_right_for(@top(), grid), @group.next() is some(:value(next)) and next == value
+  require after.outer == @outer, after.group.adds_to(@group, :value(rounded))
+  require after.sequence.continues(@sequence, value.exact(), rounded.exact())
+  require grid.covers(value.exact()), grid.rounds_to(value.exact(), rounded.exact())
+
+  claim after.is_right_for(@top(), grid)
+  claim every number: Ratio {
+    if @is_chosen_by(number)
+        and is_drift_for(after.sequence.exact_drift(), grid.step.exact(), number) {
+      after.is_chosen_by(number)
+    }
+  }
+
+  earlier = @rounded()
+  choice_is_added(@sequence, after.sequence, earlier.results, earlier.values, rounded, value)
+  run_is_within_a_step(@sequence, after.sequence, value.exact(), rounded.exact())
+  after.group.has_one_more(@group, @sequence, after.sequence)
+  prove after.rounded() == earlier.then([rounded], [value])
+}
+
+proof fn Progress.enters_group(self, after: Progress) {
+  require @is_right_for(@top(), @sequence.grid)
+  require @group.next() is some(:group(members)) and after.group.members == members
+  require after.sequence == @sequence, after.outer == @outer + [@group]
+  require after.group.results.size == 0, after.group.start is some(start) and start == @sequence
+
+  claim after.is_right_for(@top(), @sequence.grid) and after.rounded() == @rounded()
+}
+
+proof fn Progress.leaves_group(self, after: Progress) {
+  spec last = @outer.size - 1
+
+  require @is_right_for(@top(), @sequence.grid), @group.next() is none, last >= 0
+  require after.sequence == @sequence, after.outer == @outer[..last]
+  require after.group.results.last() is some(added)
+    and added is :group(results)
+    and results == @group.results
+    and after.group.adds_to(@outer[last], added)
+
+  claim after.is_right_for(@top(), @sequence.grid) and after.rounded() == @rounded()
+
+  @group.is_finished(@sequence)
+  if @group.start is some(start) { after.group.has_one_more(@outer[last], start, @sequence) }
 }
 
 // A group has gained its next member's result, which took the sequence from `before` to `after`.
