@@ -21,18 +21,14 @@ These apply to every way of rounding, and a table's cell counts as a value.
 - A grid is refused for its first fault. An even grid's are a step that isn't positive, an end
   between two steps, and having no values. A float grid's are its radix, having no values, too many
   digits, and exponents that are all too high or all too low.
-- An even grid's ends have to be on its steps. Others are refused, and not moved inward.
-- A float grid has one zero and no infinities, so anything past its largest value is out of range,
-  however slightly. Its radix, digits and exponents are 32-bit numbers.
-- A listed grid may repeat a value, and may have just one. It can't be empty.
+- A float grid's radix, digits and exponents are 32-bit numbers.
 - When a list or a tree is refused, the bits that it has drawn so far stay used.
 - Running out of bits is reported as "the random bits ran out, and starting over with new ones would
-  bias the result". There's no partial batch or table.
+  bias the result". There's no partial table.
 - An empty batch, and a table with no rows or only empty ones, come back as they are and draw no
   bits.
 - A million levels of groups are rounded or totaled within ten seconds.
-- A sequence's drift is exact, and reading it after each value adds little time, even with long
-  decimals.
+- Reading a sequence's drift after each value adds little time, even with long decimals.
 - A denominator or a divisor of 0 is the caller's mistake, and panics, as does `Fraction.power`
   unless its base is positive.
 - `Fraction.parse` returns none for a denominator of 0, and for spaces and exponents such as "1e3".
