@@ -1,8 +1,9 @@
-// Why a grid couldn't be made.
+// The failure that every kind of grid's `new` shares.
 
 import ./floating { float_limit }
 import ./fraction { Fraction }
 
+// Why a grid couldn't be made.
 pub type BadGrid =
   | no_values
   | step_not_positive
